@@ -1,0 +1,15 @@
+# Notes
+
+## Open questions
+- **Does a kernel write to a read-only page fault?** The spec makes no exception for the kernel, so it faults, as on an x86 with CR0.WP set.
+- **Which cause is reported when one entry denies both the write and the user?** Both, since setting just one of the bits wouldn't cure the fault. When the two levels deny different things, only the directory's cause is reported.
+- **What if a present directory entry names a frame that has no table written for it?** It's read as a table with no present entries, and the walk says that the table is missing.
+
+## Rules that must always hold
+1. A successful walk gives me the page frame shifted left 12 bits plus my offset, from the entries that bits 31 to 22 and 21 to 12 select.
+2. My access succeeds exactly when both levels are present and both allow it.
+3. If an entry isn't present, the fault names the first such level, and never blames a permission.
+4. A write or user fault names the first level that denies my access, and the bit that does.
+5. I'm shown the entries that the walk read, and no others, and a fault gives the address that I typed.
+6. A walk uses the table just as I last saved it. A mistake in it, or in an address, is pointed out and never guessed at.
+7. A mistake in my table, or an editor that fails, doesn't cost me what I wrote.
