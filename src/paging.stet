@@ -1,0 +1,161 @@
+// A two-level page table, and the walk that translates an address through it.
+
+pub type Address = Int where 0 <= it <= 0xffff_ffff
+pub type Frame = Int where 0 <= it <= 0xf_ffff
+pub type Index = Int where 0 <= it <= 0x3ff
+pub type Offset = Int where 0 <= it <= 0xfff
+
+// The frame holds a page table if the entry is in the directory, and a page if it's in a table.
+pub data Entry { is_present: Bool, is_writable: Bool, is_user: Bool, frame: Frame }
+
+// An index that isn't listed stands for an entry that isn't present.
+pub type Entries = Map<Index, Entry>
+
+// The directory, and each page table by the frame that it's in.
+pub data Tables { directory: Entries, by_frame: Map<Frame, Entries> }
+
+pub data Access { address: Address, is_write: Bool, is_user: Bool }
+
+pub type Level = directory | page_table
+pub type Cause = not_present | write | user | write_and_user
+pub type Outcome = physical(Address) | fault(Address, Level, Cause)
+
+// One entry that a walk read. The entry is none if its index isn't listed.
+pub type Step =
+  | directory(Index, Entry?)
+  | page_table(Frame, Index, Entry?)
+  | missing_table(Frame, Index)
+
+pub data Walk { steps: List<Step>, outcome: Outcome }
+
+pub fn directory_index(address: Address) -> Index { address >> 22 }
+pub fn table_index(address: Address) -> Index { (address >> 12) & 0x3ff }
+pub fn offset(address: Address) -> Offset { address & 0xfff }
+
+// Returns the reason that this entry's permission bits deny the access, if they do.
+fn Entry.denial(self, access: Access) -> Cause? {
+  denies_write = access.is_write and not @is_writable
+  denies_user = access.is_user and not @is_user
+  match (denies_write, denies_user) {
+    (true, true) => :write_and_user
+    (true, false) => :write
+    (false, true) => :user
+    (false, false) => none
+  }
+}
+
+// Decides an access once both of its entries are known to be present.
+fn check_permissions(access: Access, directory_entry: Entry, table_entry: Entry) -> Outcome {
+  if directory_entry.denial(access) is some(cause) {
+    return :fault(access.address, :directory, cause)
+  }
+
+  if table_entry.denial(access) is some(cause) { return :fault(access.address, :page_table, cause) }
+
+  :physical((table_entry.frame << 12) | offset(access.address))
+}
+
+pub fn walk(tables: Tables, access: Access) -> Walk {
+  spec first = selected_directory_entry(tables, access.address)
+  spec second = selected_table_entry(tables, access.address)
+
+  // An access succeeds exactly when both levels allow it.
+  claim (result.outcome is :physical(_)) == (allows(first, access) and allows(second, access))
+
+  claim if result.outcome is :physical(physical) {
+    second is some(page) and physical == page.frame * 4096 + access.address % 4096
+  }
+
+  claim if result.outcome is :fault(address, level, cause) {
+    address == access.address
+      and if not is_present(first) {
+        level == :directory and cause == :not_present
+      } else if not is_present(second) {
+        level == :page_table and cause == :not_present
+      } else if not allows(first, access) {
+        level == :directory and blames_right_bits(cause, first, access)
+      } else {
+        level == :page_table and blames_right_bits(cause, second, access)
+      }
+  }
+
+  // The steps are the entries that were read, and a table is read only through a present entry.
+  claim result.steps.size == if is_present(first) { 2 } else { 1 }
+  claim result.steps[0] == :directory(access.address / 0x40_0000, first)
+  claim if first is some(parent) and parent.is_present {
+    result.steps[1]
+      == if tables.by_frame.has(parent.frame) {
+        Step.page_table(parent.frame, access.address / 4096 % 1024, second)
+      } else {
+        Step.missing_table(parent.frame, access.address / 4096 % 1024)
+      }
+  }
+
+  address = access.address
+  directory_entry = tables.directory.get(directory_index(address))
+  var steps: List<Step> = [:directory(directory_index(address), directory_entry)]
+  parent = if_present(directory_entry)
+    else return Walk { steps, outcome: :fault(address, :directory, :not_present) }
+
+  entries = tables.by_frame.get(parent.frame) else {
+    steps.push(:missing_table(parent.frame, table_index(address)))
+    return Walk { steps, outcome: :fault(address, :page_table, :not_present) }
+  }
+
+  table_entry = entries.get(table_index(address))
+  steps.push(:page_table(parent.frame, table_index(address), table_entry))
+  page = if_present(table_entry)
+    else return Walk { steps, outcome: :fault(address, :page_table, :not_present) }
+
+  Walk { steps, outcome: check_permissions(access, parent, page) }
+}
+
+fn if_present(listed: Entry?) -> Entry? {
+  entry = try listed
+  if entry.is_present { entry } else { none }
+}
+
+// The terms that the claims use. They're written from the spec, and share no code with the walk.
+
+spec fn selected_directory_entry(tables: Tables, address: Address) -> Entry? {
+  tables.directory.get(address / 0x40_0000)
+}
+
+spec fn selected_table_entry(tables: Tables, address: Address) -> Entry? {
+  parent = try selected_directory_entry(tables, address)
+  entries = try tables.by_frame.get(parent.frame)
+  entries.get(address / 4096 % 1024)
+}
+
+spec fn is_present(listed: Entry?) -> Bool { listed is some(entry) and entry.is_present }
+
+spec fn allows(listed: Entry?, access: Access) -> Bool {
+  listed is some(entry)
+    and entry.is_present
+    and (entry.is_writable or not access.is_write)
+    and (entry.is_user or not access.is_user)
+}
+
+spec fn blames_right_bits(cause: Cause, listed: Entry?, access: Access) -> Bool {
+  listed is some(entry)
+    and cause != :not_present
+    and (cause is :write | :write_and_user) == (access.is_write and not entry.is_writable)
+    and (cause is :user | :write_and_user) == (access.is_user and not entry.is_user)
+}
+
+// A student is never sent after the wrong bit: a read isn't blamed on the writable bit, and the
+// kernel isn't blamed on the user bit.
+pub proof fn blames_only_what_was_asked(tables: Tables, access: Access) {
+  claim if walk(tables, access).outcome is :fault(_, _, cause) {
+    (access.is_write or cause is not :write | :write_and_user)
+      and (access.is_user or cause is not :user | :write_and_user)
+  }
+}
+
+// Whatever anyone can reach, a kernel read reaches too, at the same physical address.
+pub proof fn kernel_reads_all_that_others_reach(tables: Tables, access: Access) {
+  spec kernel_read = Access { address: access.address, is_write: false, is_user: false }
+  claim if walk(tables, access).outcome is :physical(physical) {
+    walk(tables, kernel_read).outcome == :physical(physical)
+  }
+}

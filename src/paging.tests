@@ -1,0 +1,56 @@
+const address = 0x0804_a123  // Directory index 0x020, table index 0x04a, offset 0x123.
+
+fn entry(bits: Str, frame: Frame) -> Entry {
+  Entry { is_present: bits.has('P'), is_writable: bits.has('W'), is_user: bits.has('U'), frame }
+}
+
+// Returns tables that map `address` through two entries with these bits.
+fn tables_with(directory_bits: Str, table_bits: Str) -> Tables {
+  var tables = Tables { directory: Map(), by_frame: Map() }
+  tables.directory[0x020] = entry(directory_bits, 0x101)
+  tables.by_frame.get_or_insert(0x101, Map())[0x04a] = entry(table_bits, 0x12345)
+  tables
+}
+
+fn user_write(directory_bits: Str, table_bits: Str) -> Outcome {
+  access = Access { address, is_write: true, is_user: true }
+  walk(tables_with(directory_bits, table_bits), access).outcome
+}
+
+test "an address splits into 10, 10 and 12 bits" {
+  expect (directory_index(address), table_index(address), offset(address)) == (0x020, 0x04a, 0x123)
+  top = 0xffff_ffff
+  expect (directory_index(top), table_index(top), offset(top)) == (0x3ff, 0x3ff, 0xfff)
+}
+
+test "a walk joins the page frame and the offset" {
+  expect user_write("PWU", "PWU") == :physical(0x1234_5123)
+}
+
+test "the first entry that isn't present is blamed, before any permission" {
+  expect user_write("-WU", "---") == :fault(address, :directory, :not_present)
+  expect user_write("P--", "-WU") == :fault(address, :page_table, :not_present)
+}
+
+test "the first level that denies the access is blamed, whichever bit it is" {
+  expect user_write("P-U", "PW-") == :fault(address, :directory, :write)
+  expect user_write("PW-", "P-U") == :fault(address, :directory, :user)
+  expect user_write("PWU", "P-U") == :fault(address, :page_table, :write)
+  expect user_write("PWU", "P--") == :fault(address, :page_table, :write_and_user)
+}
+
+test "the kernel needs no user bit, but can't write to a read-only page" {
+  tables = tables_with("PW-", "P--")
+  kernel_read = Access { address, is_write: false, is_user: false }
+  expect walk(tables, kernel_read).outcome == :physical(0x1234_5123)
+  expect walk(tables, Access { ..kernel_read, is_write: true }).outcome
+    == :fault(address, :page_table, :write)
+}
+
+test "a frame with no table has no present entries" {
+  tables = Tables { ..tables_with("PWU", "PWU"), by_frame: Map() }
+  expect walk(tables, Access { address, is_write: false, is_user: false }) == Walk {
+    steps: [:directory(0x020, entry("PWU", 0x101)), :missing_table(0x101, 0x04a)],
+    outcome: :fault(address, :page_table, :not_present),
+  }
+}
