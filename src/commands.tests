@@ -1,0 +1,37 @@
+test "an access is read in any order, case and spacing" {
+  line = each("w user 0x0804a123", "0x804A123 USER Write", "  user\tw 0X0804a123 ")
+  expect parse(line) == :walk(Access { address: 0x0804_a123, is_write: true, is_user: true })
+}
+
+test "an access is a kernel read unless it says otherwise" {
+  kernel_read = Access { address: 0, is_write: false, is_user: false }
+  expect parse(each("0x0", "r kernel 0x0", "read supervisor 0x0")) == :walk(kernel_read)
+  expect parse("w 0x0") == :walk(Access { ..kernel_read, is_write: true })
+  expect parse("user 0x0") == :walk(Access { ..kernel_read, is_user: true })
+}
+
+test "any access reads back as it was typed" (access: Access) {
+  kind = if access.is_write { "w" } else { "r" }
+  mode = if access.is_user { "user" } else { "kernel" }
+  expect parse("{kind} {mode} 0x{access.address.hex(1)}") == :walk(access)
+}
+
+test "an address has at most 32 bits" {
+  expect parse("0xffffffff") is :walk(Access { address: 0xffff_ffff, .. })
+  expect parse(each("0x100000000", "0x10000000000000000", "0x", "0xg")) fails :bad_address
+}
+
+test "an unclear line is refused" {
+  expect parse(each("x 0x1", "08048000", "-0x1", "edit now")) fails :unknown_word
+  expect parse("w user") fails :no_address
+  expect parse("0x1 0x2") fails :two_addresses
+  expect parse("r w 0x1") fails :two_kinds
+  expect parse("user kernel 0x1") fails :two_modes
+}
+
+test "the other commands" {
+  expect parse(each("", " \t")) == :blank
+  expect parse(each("edit", " EDIT ")) == :edit_table
+  expect parse(each("help", "?")) == :help
+  expect parse(each("quit", "exit")) == :quit
+}
