@@ -25,7 +25,7 @@ fn run_lines(edit session: Session) {
 }
 
 fn run(options: Options) -> u8 {
-  var session = Session(table_text.parse(starting_text(options.file)))
+  var session = Session(starting_text(options.file))
   run_lines(edit session)
   if session.has_complained { 1 } else { 0 }
 }

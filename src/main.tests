@@ -58,3 +58,13 @@ test "blank lines are skipped, help is shown and quit ends the run" with scenari
       == CommandResult { stdout: "{commands.help}\n" }
   })
 }
+
+test "with no editor, the table stays as it was" with scenarios {
+  with_tool(() => {
+    expect run_command("", input: "edit\nw user 0x0804a123\n") == CommandResult {
+      exit_code: 1,
+      stdout: spec_example,
+      stderr: "pagewalk: to edit the table, set VISUAL or EDITOR, as in: EDITOR=vi pagewalk\n",
+    }
+  })
+}

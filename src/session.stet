@@ -1,14 +1,24 @@
 // Carries out the commands that are typed during one run.
+import exec
 import io
+import user
 import ./commands
 import ./explain
-import ./paging { Tables }
+import ./paging { Access, Tables }
+import ./table_text { Mistake }
 
-pub type Session { tables: Tables, pub readonly has_complained: Bool = false }
+// A text with a mistake replaces the tables too, so that no walk answers from an older version.
+type Loaded = usable(Tables) | broken(Mistake)
+
+// The text is kept as it was written, with its comments and mistakes, for the next edit.
+pub type Session { text: Text, loaded: Loaded, pub readonly has_complained: Bool = false }
 
 pub type Next = go_on | quit
 
-pub fn Session.new(take tables: Tables) -> Session { Session { tables } }
+// Fails if the text has a Mistake.
+pub fn Session.new(text: Str) -> Session {
+  Session { text, loaded: :usable(table_text.parse(text)) }
+}
 
 pub fn Session.run_line(edit self, line: Str) -> Next {
   command = commands.parse(line) catch problem {
@@ -18,13 +28,63 @@ pub fn Session.run_line(edit self, line: Str) -> Next {
 
   match command {
     :blank => {}
-    :walk(access) => for explained in explain.walk(@tables, access) { Console.print(explained) }
-    :edit_table => @complain("the table can't be edited yet")
+    :walk(access) => @walk(access)
+    :edit_table => @edit_table()
     :help => Console.print(commands.help)
     :quit => return :quit
   }
 
   :go_on
+}
+
+fn Session.walk(edit self, access: Access) {
+  match @loaded {
+    :usable(tables) => for line in explain.walk(tables, access) { Console.print(line) }
+    :broken(mistake) => @point_out(mistake)
+  }
+}
+
+pub fn Session.edit_table(edit self) {
+  edited = user.any_editor(@text, io.temp_folder(), ".txt") catch e {
+    @complain("couldn't edit the table: {e}")
+    return
+  }
+
+  match edited {
+    :saved(text) => @load(text)
+    :no_editor => @complain("to edit the table, set VISUAL or EDITOR, as in: EDITOR=vi pagewalk")
+    :failed(status) => @complain("the editor {how_it_ended(status)}, so the table is unchanged")
+    :draft_left(draft, status) => @complain(
+      "the editor {how_it_ended(status)}, so the table is unchanged; what you saved is in {draft}"
+    )
+  }
+}
+
+fn Session.load(edit self, text: Str) {
+  @text = text
+  tables = table_text.parse(text) catch mistake {
+    @loaded = :broken(mistake)
+    @point_out(mistake)
+    return
+  }
+
+  directory_size = tables.directory.size.with_noun("directory entry", "directory entries")
+  table_count = tables.by_frame.size.with_noun("page table", "page tables")
+  Console.print("Loaded {directory_size} and {table_count}, for this run only.")
+  @loaded = :usable(tables)
+}
+
+fn how_it_ended(status: exec.ExitStatus) -> Text {
+  match status {
+    :exited(code) => "exited with code {code}"
+    :killed(signal) => "was killed by signal {signal}"
+    :not_runnable | :failed(_) => "couldn't be started"
+    :timed_out | :needs_terminal | :too_large | :canceled => "was stopped"
+  }
+}
+
+fn Session.point_out(edit self, mistake: Mistake) {
+  @complain("{mistake}; type edit to fix the table")
 }
 
 fn Session.complain(edit self, message: Str) {
