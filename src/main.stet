@@ -3,6 +3,8 @@
 // Walks a two-level guest page table for each address that's typed, and explains the result.
 import cli
 import io
+import ./commands
+import ./input
 import ./session { Session }
 import ./table_text
 
@@ -17,17 +19,17 @@ fn starting_text(file: cli.File?) -> Text {
   if file is some(named) { io.read_text(named.path()) } else { table_text.sample }
 }
 
-fn run_lines(edit session: Session) {
-  var input = io.stdin()
-  while input.read_line() is some(line) {
-    if session.run_line(line.utf8_lossy()) is :quit { return }
-  }
-}
-
 fn run(options: Options) -> u8 {
   var session = Session(starting_text(options.file))
-  run_lines(edit session)
-  if session.has_complained { 1 } else { 0 }
+  if not Terminal.is_terminal(:input) {
+    input.run_plain_lines(edit session, label: "")
+    return if session.has_complained { 1 } else { 0 }
+  }
+
+  if options.file is none { session.edit_table() }
+  Console.print(commands.help)
+  input.run_prompt(edit session)
+  0
 }
 
 fn main() -> u8 {

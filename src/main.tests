@@ -1,6 +1,6 @@
 // These tests run the real main on a simulated machine.
-import server/scenarios { CommandResult, run_command }
-import ./commands
+import extra/tui
+import server/scenarios { CommandResult, HostProcess, becomes_true, run_command, start_command }
 
 fn with_tool(scene: fn()) {
   files: List<(Str, [u8])> = [
@@ -66,5 +66,76 @@ test "with no editor, the table stays as it was" with scenarios {
       stdout: spec_example,
       stderr: "pagewalk: to edit the table, set VISUAL or EDITOR, as in: EDITOR=vi pagewalk\n",
     }
+  })
+}
+
+fn screen(tool: HostProcess) -> Text {
+  var pane = tui.Pane.new(100, 60, 0)
+  _ = pane.push(tool.terminal_output().bytes)
+  pane.frame(0).text().trim()
+}
+
+// Types the keys, and waits for the screen to end with the text.
+fn press(tool: HostProcess, keys: Str, expected: Str) {
+  tool.type_text(keys)
+  expect becomes_true(1s, () => screen(tool).ends_with(expected))
+}
+
+fn start_at_terminal(arguments: Str) -> HostProcess {
+  tool = start_command(arguments, has_terminal: true)
+  press(tool, "", "walk>")
+  tool
+}
+
+const up = "\u{1b}[A"
+const ctrl_c = "\u{3}"
+const ctrl_d = "\u{4}"
+
+test "Up recalls the addresses that were tried, and skips edit and help" with scenarios {
+  with_tool(() => {
+    tool = start_at_terminal("mine")
+    press(tool, "0x1\r", "physical address 0xabcde001\nwalk>")
+    press(tool, "w 0x2\r", "physical address 0xabcde002\nwalk>")
+    press(tool, "edit\r", "EDITOR=vi pagewalk\nwalk>")
+    press(tool, "help\r", "or quit.\nwalk>")
+    press(tool, up, "walk> w 0x2")
+    press(tool, up, "walk> 0x1")
+    press(tool, "\r", "physical address 0xabcde001\nwalk>")
+    tool.type_text("quit\r")
+    expect tool.wait_for_exit(1s) == 0
+  })
+}
+
+test "Ctrl-C drops the line, and Ctrl-D ends the run" with scenarios {
+  with_tool(() => {
+    tool = start_at_terminal("mine")
+    press(tool, "0xf", "walk> 0xf")
+    press(tool, ctrl_c, "\nwalk>")
+    press(tool, "0x1\r", "physical address 0xabcde001\nwalk>")
+    tool.type_text(ctrl_d)
+    expect tool.wait_for_exit(1s) == 0
+  })
+}
+
+test "each line of a paste is walked" with scenarios {
+  with_tool(() => {
+    tool = start_at_terminal("mine")
+    press(tool, "\u{1b}[200~0x1\r0x2\u{1b}[201~\r", "physical address 0xabcde002\nwalk>")
+    expect screen(tool).contains("physical address 0xabcde001")
+  })
+}
+
+test "at a terminal, a run begins with the editor unless it has a file" with scenarios {
+  with_tool(() => {
+    expect screen(start_at_terminal("")).contains("set VISUAL or EDITOR")
+    expect not screen(start_at_terminal("mine")).contains("set VISUAL or EDITOR")
+  })
+}
+
+test "a dumb terminal gets a plain prompt" with scenarios {
+  scenarios.run(main, autostart: false, settings: ["TERM=dumb"], () => {
+    tool = start_at_terminal("")
+    press(tool, "0x08048001\n", "physical address 0x12340001\nwalk>")
+    expect not tool.terminal_output().contains("\u{1b}")
   })
 }
