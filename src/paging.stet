@@ -59,6 +59,8 @@ pub fn walk(tables: Tables, access: Access) -> Walk {
   spec first = selected_directory_entry(tables, access.address)
   spec second = selected_table_entry(tables, access.address)
 
+  claim never panics
+
   // An access succeeds exactly when both levels allow it.
   claim (result.outcome is :physical(_)) == (allows(first, access) and allows(second, access))
 
