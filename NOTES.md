@@ -4,6 +4,7 @@
 - **Does a kernel write to a read-only page fault?** The spec makes no exception for the kernel, so it faults, as on an x86 with CR0.WP set.
 - **Which cause is reported when one entry denies both the write and the user?** Both, since setting just one of the bits wouldn't cure the fault. When the two levels deny different things, only the directory's cause is reported.
 - **What if a present directory entry names a frame that has no table written for it?** It's read as a table with no present entries, and the walk says that the table is missing.
+- **Should edits outlast the run?** The spec names no file to keep them in, so they don't. A FILE to start from is only read.
 
 ## Rules that must always hold
 1. A successful walk gives me the page frame shifted left 12 bits plus my offset, from the entries that bits 31 to 22 and 21 to 12 select.
@@ -13,3 +14,13 @@
 5. I'm shown the entries that the walk read, and no others, and a fault gives the address that I typed.
 6. A walk uses the table just as I last saved it. A mistake in it, or in an address, is pointed out and never guessed at.
 7. A mistake in my table, or an editor that fails, doesn't cost me what I wrote.
+
+## Other rules
+- The editor opens at the start only if standard input is a terminal and no FILE is given. With no editor set, the run goes on with the table that it has.
+- A table's first mistake is reported with its line. A repeated directory, table or index is a mistake.
+- After an edit with a mistake, addresses are refused until it's fixed, and `edit` reopens the text as it was saved.
+- If the editor fails, the table is unchanged. Anything that it had saved stays in a temporary file, whose name is printed.
+- The editor shares standard input, so a piped `edit` suits only an editor that doesn't read it, such as a script.
+- Case doesn't matter, and an access's words may come in any order. `read`, `write`, `supervisor`, `?` and `exit` are accepted too.
+- History lasts for one run. It keeps mistyped lines, so that they can be corrected, but not `edit` or `help`. Ctrl-C drops the line that's being typed.
+- A fault is an answer, and exits with 0. Without a terminal, the exit code is 1 if a line was refused or an edit went wrong. It's 2 for a bad command line, input that can't be read or a FILE with a mistake.
