@@ -1,14 +1,23 @@
 // These tests run the real main on a simulated machine.
 import extra/tui
 import server/scenarios { CommandResult, HostProcess, becomes_true, run_command, start_command }
+import ./fake_editor { Visit }
 
-fn with_tool(scene: fn()) {
-  files: List<(Str, [u8])> = [
-    ("mine", "directory\n0x0 PWU 0x1\ntable 0x1\n0x0 PWU 0xabcde\n".bytes),
-    ("broken", "directory\n0x0 PWX 0x1\n".bytes),
-  ]
-  scenarios.run(main, autostart: false, files: files, scene)
+const mine = "directory\n0x0 PWU 0x1\ntable 0x1\n0x0 PWU 0xabcde\n"
+const broken = "directory\n0x0 PWX 0x1\n"
+
+fn with_tool(settings: [Str] = [], scene: fn()) {
+  scenarios.run(
+    main,
+    autostart: false,
+    settings: settings,
+    files: [("mine", mine), ("broken", broken)],
+    other_programs: _ => fake_editor.run(),
+    scene,
+  )
 }
+
+fn with_editor(scene: fn()) { with_tool(["EDITOR=fake"], scene) }
 
 const spec_example = """
   user write of 0x0804a123: directory index 0x020, table index 0x04a, offset 0x123
@@ -137,5 +146,77 @@ test "a dumb terminal gets a plain prompt" with scenarios {
     tool = start_at_terminal("")
     press(tool, "0x08048001\n", "physical address 0x12340001\nwalk>")
     expect not tool.terminal_output().contains("\u{1b}")
+  })
+}
+
+const write_denied = "page fault at 0x0804a123, page table level: write denied (W is clear)\nwalk>"
+const loaded_sample = "Loaded 4 directory entries and 4 page tables, for this run only."
+
+test "edit, a changed bit, Up and Enter give a new answer" with scenarios {
+  with_editor(() => {
+    fake_editor.plan(Visit {})
+    tool = start_at_terminal("")
+    press(tool, "w user 0x0804a123\r", write_denied)
+
+    fake_editor.plan(Visit { saves: table_text.sample.replace("0x04a  P-U", "0x04a  PWU") })
+    press(tool, "edit\r", "{loaded_sample}\nwalk>")
+    press(tool, "{up}\r", "physical address 0x12342123\nwalk>")
+    expect fake_editor.opened() == [table_text.sample, table_text.sample]
+  })
+}
+
+test "the table that's saved at the start is the one that's walked and reopened" with scenarios {
+  with_tool(["EDITOR=fake", "TERM={each("xterm", "dumb")}"], () => {
+    fake_editor.plan(Visit { saves: mine })
+    tool = start_at_terminal("")
+    press(tool, "0x1\r", "physical address 0xabcde001\nwalk>")
+
+    fake_editor.plan(Visit {})
+    press(tool, "edit\r", "for this run only.\nwalk>")
+    expect fake_editor.opened() == [table_text.sample, mine]
+  })
+}
+
+test "a mistake at the start isn't answered from the sample, and can be fixed" with scenarios {
+  with_editor(() => {
+    fake_editor.plan(Visit { saves: broken })
+    tool = start_at_terminal("")
+    refusal = "pagewalk: line 2: {table_text.Problem.bad_bits.message}; type edit to fix the table"
+    press(tool, "0x1\r", "type edit to fix the table\nwalk>")
+    expect tool.terminal_output().count(refusal) == 2
+    expect not screen(tool).contains("directory index")
+
+    fake_editor.plan(Visit { saves: mine })
+    press(tool, "edit\r", "for this run only.\nwalk>")
+    press(tool, "{up}\r", "physical address 0xabcde001\nwalk>")
+    expect fake_editor.opened() == [table_text.sample, broken]
+
+    // At a terminal, the complaints have been seen, and don't set the exit code.
+    tool.type_text(ctrl_d)
+    expect tool.wait_for_exit(1s) == 0
+  })
+}
+
+test "an editor that fails at the start leaves the sample" with scenarios {
+  with_editor(() => {
+    fake_editor.plan(Visit { saves: each(none, some(copy mine)), exit_code: 3 })
+    tool = start_at_terminal("")
+    expect screen(tool).starts_with("pagewalk: the editor exited with code 3")
+    press(tool, "w user 0x0804a123\r", write_denied)
+  })
+}
+
+test "a file or piped input starts no editor" with scenarios {
+  with_editor(() => {
+    _ = start_at_terminal("mine")
+    expect run_command("", input: "w user 0x0804a123") == CommandResult { stdout: spec_example }
+    expect fake_editor.opened().is_empty()
+  })
+}
+
+test "a bad command line is refused" with scenarios {
+  with_tool(() => {
+    refused = run_command(each("mine broken", "--table mine"), input: "0x0\n")
+    expect refused.exit_code == 2 and refused.stdout == ""
   })
 }
