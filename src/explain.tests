@@ -51,17 +51,95 @@ fn expected_fault(levels: [(Str, Str)], access: Access) -> Text? {
   none
 }
 
-test "every combination of bits and access ends as the spec says" {
-  all_bits = ["---", "--U", "-W-", "-WU", "P--", "P-U", "PW-", "PWU"]
-  (upper, lower) = (all_bits[each(0..8)], all_bits[each(0..8)])
-  access = Access { address: 0x0804_a123, is_write: each(false, true), is_user: each(false, true) }
-  tables = table_text.parse("directory\n0x20 {upper} 0x1\ntable 0x1\n0x4a {lower} 0xfffff")
-  expected = match expected_fault([("directory", upper), ("page table", lower)], access) {
-    some(fault) => "page fault at 0x0804a123, {fault}"
-    none => "physical address 0xfffff123"
+// These write and split numbers a bit or a digit at a time, and share nothing with the program.
+fn spelled(number: Int, digit_count: Int) -> Text {
+  var text = "0x"
+  for place in reverse 0..digit_count { text.push_char(hex_digits[number / 16.pow(place) % 16]) }
+  text
+}
+
+const hex_digits: List<Char> = "0123456789abcdef".char_list()
+
+fn bit_range(address: Int, high: Int, low: Int) -> Int {
+  var value = 0
+  for bit in reverse low..=high { value = value * 2 + address / 2.pow(bit) % 2 }
+  value
+}
+
+table Bits | written: Str | words: Str {
+  clear    | "---"        | "not present, read-only, kernel only"
+  u        | "--U"        | "not present, read-only, user"
+  w        | "-W-"        | "not present, writable, kernel only"
+  wu       | "-WU"        | "not present, writable, user"
+  p        | "P--"        | "present, read-only, kernel only"
+  pu       | "P-U"        | "present, read-only, user"
+  pw       | "PW-"        | "present, writable, kernel only"
+  pwu      | "PWU"        | "present, writable, user"
+}
+
+data Written { bits: Bits, frame: paging.Frame }
+
+// Writes a table that has these two entries for the access, among others that it mustn't read, and
+// checks every line of the answer.
+fn check_answer(access: Access, upper: Written, lower: Written) {
+  address = spelled(access.address, 8)
+  (upper_index, lower_index) =
+    (bit_range(access.address, 31, 22), bit_range(access.address, 21, 12))
+  (in_directory, in_table) = (spelled(upper_index, 3), spelled(lower_index, 3))
+  offset = spelled(bit_range(access.address, 11, 0), 3)
+  (table, page) = (spelled(upper.frame, 5), spelled(lower.frame, 5))
+  (other_table, other_page) = (spelled(upper.frame ^ 1, 5), spelled(lower.frame ^ 1, 5))
+  tables = table_text.parse("""
+    table {other_table}
+      {in_table} PWU {other_page}
+    directory
+      {spelled(upper_index ^ 1, 3)} PWU {other_table}
+      {in_directory} {upper.bits.written} {table}
+    table {table}
+      {in_table} {lower.bits.written} {page}
+      {spelled(lower_index ^ 1, 3)} PWU {other_page}
+    """)
+
+  mode = if access.is_user { "user" } else { "kernel" }
+  kind = if access.is_write { "write" } else { "read" }
+  var expected: List<Text> = [
+    "{mode} {kind} of {address}: directory index {in_directory}, table index {in_table}, offset {offset}",
+    "  directory[{in_directory}]      {upper.bits.words}, table frame {table}",
+  ]
+
+  if upper.bits.written.has('P') {
+    expected.push("  table {table}[{in_table}]  {lower.bits.words}, page frame {page}")
   }
 
-  lines = walk(tables, access)
-  expect lines.size == if upper.has('P') { 4 } else { 3 }
-  expect lines[lines.size - 1] == expected
+  levels: List<(Str, Str)> = [("directory", upper.bits.written), ("page table", lower.bits.written)]
+  expected.push(match expected_fault(levels, access) {
+    some(fault) => "page fault at {address}, {fault}"
+    none => "physical address {page}{offset[2..]}"
+  })
+
+  expect walk(tables, access) == expected
+}
+
+test "every combination of bits and access is explained as the spec says" {
+  address = each(0, 0x0804_a123, 0xffff_ffff)
+  check_answer(
+    Access { address, is_write: each(false, true), is_user: each(false, true) },
+    Written { bits: each(Bits.all), frame: 0x1 },
+    Written { bits: each(Bits.all), frame: 0xfffff },
+  )
+}
+
+test "each bit of an address or a frame shows in its own place" {
+  bit = 1 << each(0..32)
+  access = Access { address: bit, is_write: true, is_user: true }
+  upper = Written { bits: :pwu, frame: bit % 0x10_0000 }
+  check_answer(access, upper, Written { bits: each(:pwu, :pu), frame: bit / 0x1000 })
+}
+
+test "any access through any entries is explained as the spec says" (
+  access: Access,
+  upper: Written,
+  lower: Written,
+) {
+  check_answer(access, upper, lower)
 }
