@@ -4,7 +4,27 @@ import ./paging { Access, Cause, Entry, Level, Outcome, Step, Tables }
 
 // Returns a line for the access, one for each entry that's read and one for the outcome.
 pub fn walk(tables: Tables, access: Access) -> List<Text> {
+  spec address = access.address
+  spec first = paging.selected_directory_entry(tables, address)
+  spec second = paging.selected_table_entry(tables, address)
+  spec upper_index = address / 0x40_0000
+  spec lower_index = address / 4096 % 1024
+
+  claim never panics
+  claim result.size == if paging.is_present(first) { 4 } else { 3 }
+  claim result[0]
+    == "{access_words(access)} of {hex.address(address)}: directory index {hex.index(upper_index)}, "
+      + "table index {hex.index(lower_index)}, offset {hex.offset(address % 4096)}"
+
+  claim result[1] == directory_words(upper_index, first)
+  claim if first is some(parent) and parent.is_present {
+    result[2] == table_words(parent.frame, lower_index, tables.by_frame.has(parent.frame), second)
+  }
+
+  claim result[result.size - 1] == outcome_words(first, second, access)
+
   walked = paging.walk(tables, access)
+  prove outcome_line(walked.outcome) == outcome_words(first, second, access)
   [access_line(access)] + walked.steps.map(step => step_line(step)) + [outcome_line(walked.outcome)]
 }
 
@@ -19,6 +39,12 @@ fn access_line(access: Access) -> Text {
 }
 
 fn step_line(step: Step) -> Text {
+  claim result == match step {
+    :directory(index, entry) => directory_words(index, entry)
+    :page_table(frame, index, entry) => table_words(frame, index, true, entry)
+    :missing_table(frame, index) => table_words(frame, index, false, none)
+  }
+
   (place, contents) = match step {
     :directory(index, entry) => ("directory[{hex.index(index)}]", describe(entry, "table frame"))
     :page_table(frame, index, entry) => (table_place(frame, index), describe(entry, "page frame"))
@@ -34,6 +60,8 @@ fn table_place(frame: paging.Frame, index: paging.Index) -> Text {
 }
 
 fn describe(listed: Entry?, frame_label: Str) -> Text {
+  claim result == entry_words(listed, frame_label)
+
   entry = listed else return "not present (no entry is written for this index)"
   present = if entry.is_present { "present" } else { "not present" }
   writable = if entry.is_writable { "writable" } else { "read-only" }
@@ -59,4 +87,62 @@ table reason(cause: Cause) -> Str {
   :write          => "write denied (W is clear)"
   :user           => "user access denied (U is clear)"
   :write_and_user => "write and user access denied (W and U are clear)"
+}
+
+// The terms that the claims use. They're written from the spec, and share only hex.stet with the
+// code.
+
+spec fn access_words(access: Access) -> Str {
+  match (access.is_user, access.is_write) {
+    (false, false) => "kernel read"
+    (false, true) => "kernel write"
+    (true, false) => "user read"
+    (true, true) => "user write"
+  }
+}
+
+spec fn directory_words(index: paging.Index, listed: Entry?) -> [u8] {
+  "  directory[{hex.index(index)}]      ".bytes + entry_words(listed, "table frame")
+}
+
+spec fn table_words(
+  frame: paging.Frame,
+  index: paging.Index,
+  is_written: Bool,
+  listed: Entry?,
+) -> [u8] {
+  place = "  table {hex.frame(frame)}[{hex.index(index)}]  ".bytes
+  if not is_written {
+    return place + "not present (no table is written for this frame)"
+  }
+
+  place + entry_words(listed, "page frame")
+}
+
+spec fn entry_words(listed: Entry?, frame_label: [u8]) -> [u8] {
+  entry = listed else return "not present (no entry is written for this index)"
+  (if entry.is_present { "present, " } else { "not present, " }).bytes
+    + (if entry.is_writable { "writable, " } else { "read-only, " })
+    + (if entry.is_user { "user, " } else { "kernel only, " })
+    + frame_label
+    + " {hex.frame(entry.frame)}"
+}
+
+spec fn outcome_words(first: Entry?, second: Entry?, access: Access) -> [u8] {
+  fault = "page fault at {hex.address(access.address)}, ".bytes
+  if not paging.is_present(first) { return fault + "directory level: not present (P is clear)" }
+  if not paging.is_present(second) { return fault + "page table level: not present (P is clear)" }
+  if denial_words(first, access) is some(words) { return fault + "directory level: " + words }
+  if denial_words(second, access) is some(words) { return fault + "page table level: " + words }
+  page = second else return []
+  "physical address {hex.address(page.frame * 4096 + access.address % 4096)}"
+}
+
+spec fn denial_words(listed: Entry?, access: Access) -> Str? {
+  entry = try listed
+  lacks_w = access.is_write and not entry.is_writable
+  lacks_u = access.is_user and not entry.is_user
+  if lacks_w and lacks_u { return "write and user access denied (W and U are clear)" }
+  if lacks_w { return "write denied (W is clear)" }
+  if lacks_u { "user access denied (U is clear)" } else { none }
 }

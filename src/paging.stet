@@ -119,19 +119,19 @@ fn if_present(listed: Entry?) -> Entry? {
 
 // The terms that the claims use. They're written from the spec, and share no code with the walk.
 
-spec fn selected_directory_entry(tables: Tables, address: Address) -> Entry? {
+pub spec fn selected_directory_entry(tables: Tables, address: Address) -> Entry? {
   tables.directory.get(address / 0x40_0000)
 }
 
-spec fn selected_table_entry(tables: Tables, address: Address) -> Entry? {
+pub spec fn selected_table_entry(tables: Tables, address: Address) -> Entry? {
   parent = try selected_directory_entry(tables, address)
   entries = try tables.by_frame.get(parent.frame)
   entries.get(address / 4096 % 1024)
 }
 
-spec fn is_present(listed: Entry?) -> Bool { listed is some(entry) and entry.is_present }
+pub spec fn is_present(listed: Entry?) -> Bool { listed is some(entry) and entry.is_present }
 
-spec fn allows(listed: Entry?, access: Access) -> Bool {
+pub spec fn allows(listed: Entry?, access: Access) -> Bool {
   listed is some(entry)
     and entry.is_present
     and (entry.is_writable or not access.is_write)
