@@ -17,7 +17,7 @@
 
 ## Other rules
 - The editor opens at the start only if standard input is a terminal and no FILE is given. With no editor set, the run goes on with the table that it has.
-- A table's first mistake is reported with its line. A repeated directory, table or index is a mistake.
+- A table's first mistake is reported with its line. A repeated directory, table or index is a mistake. So is a carriage return between two parts of a line, since editors differ on whether it ends the line.
 - After an edit with a mistake, addresses are refused until it's fixed, and `edit` reopens the text as it was saved.
 - If the editor fails, the table is unchanged. Anything that it had saved stays in a temporary file, whose name is printed.
 - The editor shares standard input, so a piped `edit` suits only an editor that doesn't read it, such as a script.

@@ -6,6 +6,7 @@ pub const sample: Str = embed "sample_table.txt"
 
 pub table Problem  | message: Str {
   unknown_line     | "expected \"directory\", \"table FRAME\" or an entry, such as \"0x020 PWU 0x00101\""
+  inner_return     | "a carriage return is inside this line; end each line with LF or CR LF"
   outside_section  | "an entry has to come after a \"directory\" or \"table FRAME\" line"
   bad_index        | "an index has to be from 0x000 to 0x3ff, with its 0x"
   bad_bits         | "the bits have to be P, W and U in that order, with - for one that's clear, as in P-U"
@@ -35,6 +36,9 @@ pub fn parse(text: Str) -> Tables {
 }
 
 fn parse_line(line: Str) -> Line {
+  // Some editors show a lone CR as a line break, and a comment would then hide the lines after it.
+  if line.trim().has('\r') { fail Problem.inner_return }
+
   (content, _comment) = line.cut('#')
   lower = content.lower_ascii()
   match lower.words().list() {

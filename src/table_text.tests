@@ -39,6 +39,13 @@ test "a mistake is reported with its line" {
   expect_mistake("table 0x100000", 1, :bad_frame)
 }
 
+test "a carriage return inside a line is a mistake, and never hides what follows it" {
+  expect_mistake(sample.replace("\n", "\r"), 1, :inner_return)
+  expect_mistake("directory\n0x1 PWU 0x1 # code\r0x2 PWU 0x2\n", 2, :inner_return)
+  expect_mistake("table\r0x1", 1, :inner_return)
+  expect parse("\rdirectory\r\r\n0x1 PWU 0x1 # code\r") == parse("directory\n0x1 PWU 0x1")
+}
+
 test "nothing is silently replaced by a later line" {
   expect_mistake("directory\ntable 0x1\ndirectory", 3, :second_directory)
   expect_mistake("table 0x1\ntable 0x2\ntable 0x01", 3, :second_table)
