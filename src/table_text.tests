@@ -70,13 +70,125 @@ test "any table reads back as it was written" (tables: Tables) {
   expect parse(text) == tables
 }
 
-test "a damaged table is read, or refused at one of its lines" (position: u16, new_byte: u8?) {
+// A second reader, written from README.md and NOTES.md, which shares no code with the real one.
+
+type Reading = read(Tables) | refused(line_number: Int)
+
+fn plain_words(line: Str) -> List<Text> {
+  var words: List<Text> = [""]
+  for char in line.chars {
+    if char == '#' { break }
+    if char is ' ' | '\t' | '\r' | '\u{c}' {
+      words.push("")
+    } else {
+      words[words.size - 1].push_char(char.lower_ascii())
+    }
+  }
+
+  words.filter(word => word != "")
+}
+
+fn plain_number(word: Str, limit: Int) -> Int? {
+  if not word.starts_with("0x") or word == "0x" { return none }
+  var number = 0
+  for digit in word.bytes[2..] {
+    number = number * 16 + try "0123456789abcdef".bytes.find(digit)
+    if number > limit { return none }
+  }
+
+  number
+}
+
+// Returns none if any of the lines has a mistake.
+fn plain_tables(lines: [Str]) -> Tables? {
+  var sections = List<(Int?, Entries)>()  // The directory is the one without a frame.
+  for line in lines {
+    if line.split('\r').filter(piece => not piece.is_blank()).size > 1 { return none }
+    match plain_words(line) {
+      [] => {}
+      ["directory"] => sections.push((none, Map()))
+      ["table", frame] => sections.push((some(try plain_number(frame, 0xfffff)), Map()))
+      [index_word, bits, frame] => {
+        if bits is not "---" | "--u" | "-w-" | "-wu" | "p--" | "p-u" | "pw-" | "pwu" { return none }
+        index = try plain_number(index_word, 0x3ff)
+        if sections.is_empty() or sections[sections.size - 1].1.has(index) { return none }
+        sections[sections.size - 1].1[index] = Entry {
+          is_present: bits.has('p'),
+          is_writable: bits.has('w'),
+          is_user: bits.has('u'),
+          frame: try plain_number(frame, 0xfffff),
+        }
+      }
+      else => return none
+    }
+  }
+
+  var tables = Tables { directory: Map(), by_frame: Map() }
+  for (name, entries) in sections {
+    if sections.count(other => other.0 == name) > 1 { return none }
+    if name is some(frame) { tables.by_frame[frame] = entries } else { tables.directory = entries }
+  }
+
+  tables
+}
+
+fn plain_reading(text: Str) -> Reading {
+  lines = text.trim_prefix("\u{feff}").split('\n').list()
+  if plain_tables(lines) is some(tables) { return :read(tables) }
+  var count = 1
+  while plain_tables(lines[..count]) is not none { count += 1 }
+  :refused(count)
+}
+
+fn real_reading(text: Str) -> Reading {
+  :read(parse(text) catch mistake { return :refused(mistake.line_number) })
+}
+
+fn expect_same_reading(bytes: [u8]) {
+  text = bytes.utf8_lossy()
+  expect real_reading(text) == plain_reading(text)
+}
+
+test "a damaged table is read just as it stands, or refused at its first mistake" (
+  position: u16,
+  new_byte: u8?,
+) {
   var bytes = copy sample.bytes
   at = Int(position) % bytes.size
   if new_byte is some(byte) { bytes[at] = byte } else { bytes.truncate(at) }
-  text = bytes.utf8_lossy()
-  _ = parse(text) catch mistake {
-    expect 1 <= mistake.line_number <= text.lines().size
-    return
+  expect_same_reading(bytes)
+}
+
+// One changed digit can put a number out of range here, or repeat an index or a table.
+const small =
+  "directory\n0x3ff P-U 0xfffff\n0x3fe -W- 0x1 # c\ntable 0x1\n0x3ff PWU 0x2\ntable 0x2\n"
+
+test "no slip of one byte is guessed at" {
+  at = each(0..small.size)
+  (before, after) = (small.bytes[..at], small.bytes[at + 1..])
+  expect_same_reading(before + after)
+  for byte in u8(0)..=u8(255) {
+    expect_same_reading(concat([before, [byte], after]))
+    expect_same_reading(concat([before, [byte], small.bytes[at..]]))
+  }
+}
+
+test "lines in any order are read just as they stand, or refused at the first mistake" {
+  choices: List<Str> = [
+    "",
+    "directory",
+    "table 0x0",
+    "table 0x1",
+    "0x0 PWU 0x1",
+    "0x00 --- 0x2",
+    "0x1 P-U 0x0",
+    "0x1 PWU",
+  ]
+
+  start = "{choices[each(0..8)]}\n{choices[each(0..8)]}"
+  for third in choices {
+    for fourth in choices {
+      for fifth in choices { expect_same_reading("{start}\n{third}\n{fourth}\n{fifth}") }
+    }
   }
 }
