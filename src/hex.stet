@@ -4,7 +4,7 @@ import ./paging { Address, Frame, Index, Offset }
 // The 0x is required, so that nobody has to guess whether 1000 is decimal.
 pub fn parse(word: Str) -> Int? {
   claim never panics
-  claim (result is not none) == (is_number(word) and value_of(word) <= Int.max_value())
+  claim (result is not none) == is_number_up_to(word, Int.max_value())
   claim if result is some(value) { value == value_of(word) }
 
   digits = try (word.strip_prefix("0x") else word.strip_prefix("0X"))
@@ -37,11 +37,15 @@ pub fn offset(value: Offset) -> Text {
 
 // The terms that the claims use.
 
-pub spec fn is_number(word: [u8]) -> Bool {
+spec fn is_number(word: [u8]) -> Bool {
   word.size > 2
     and word[0] == '0'
     and word[1] is 'x' | 'X'
     and every digit in word[2..] { digit is '0'..='9' | 'a'..='f' | 'A'..='F' }
+}
+
+pub spec fn is_number_up_to(word: [u8], limit: Int) -> Bool {
+  is_number(word) and value_of(word) <= limit
 }
 
 pub spec fn value_of(word: [u8]) -> Int {

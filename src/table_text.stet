@@ -1,4 +1,6 @@
 // Reads a page table from the text that its user writes. sample_table.txt shows the format.
+part table_format
+
 import ./hex
 import ./paging { Entries, Entry, Frame, Index, Tables }
 
@@ -27,8 +29,39 @@ type Line = blank | heading(Section) | entry(Index, Entry)
 
 // Fails with the first Mistake in the text.
 pub fn parse(text: Str) -> Tables {
+  spec lines = text.trim_prefix("\u{feff}").lines()
+
+  claim never panics
+  claim succeeds == has_no_mistake(lines)
+  claim if fails mistake {
+    1 <= mistake.line_number <= lines.size
+      and has_no_mistake(lines[..mistake.line_number - 1])
+      and is_mistake(lines[mistake.line_number - 1], lines[..mistake.line_number - 1])
+  }
+
+  // The tables have just the entries and the page tables that are written.
+  claim if succeeds {
+    every section: Section, index: Index {
+      entry_in(result.directory, result.by_frame, section, index)
+        == written_entry(lines, section, index)
+    }
+  }
+
+  claim if succeeds {
+    every frame: Frame {
+      result.by_frame.has(frame) == has_heading(lines, :page_table(frame))
+    }
+  }
+
   var builder = Builder {}
   for at, line in text.trim_prefix("\u{feff}").lines() {
+    invariant has_no_mistake(lines[..at])
+    invariant builder.section == last_heading(lines[..at])
+    invariant every section: Section { builder.has(section) == has_heading(lines[..at], section) }
+    invariant every section: Section, index: Index {
+      builder.entry(section, index) == written_entry(lines[..at], section, index)
+    }
+
     builder.add(parse_line(line)) catch problem { fail Mistake { line_number: at + 1, problem } }
   }
 
@@ -36,6 +69,9 @@ pub fn parse(text: Str) -> Tables {
 }
 
 fn parse_line(line: Str) -> Line {
+  claim succeeds == (meaning(line) is not none)
+  claim if succeeds { meaning(line) == result }
+
   // Some editors show a lone CR as a line break, and a comment would then hide the lines after it.
   if line.trim().has('\r') { fail Problem.inner_return }
 
@@ -80,8 +116,47 @@ type Builder {
   by_frame: Map<Frame, Entries> = Map(),
   section: Section? = none,
 }
+  claim if @section is some(:page_table(frame)) { @by_frame.has(frame) }
+
+spec fn Builder.has(self, section: Section) -> Bool {
+  match section {
+    :directory => @has_directory
+    :page_table(frame) => @by_frame.has(frame)
+  }
+}
+
+spec fn Builder.entry(self, section: Section, index: Index) -> Entry? {
+  entry_in(@directory, @by_frame, section, index)
+}
 
 fn Builder.add(edit self, line: Line) {
+  claim succeeds == match line {
+    :blank => true
+    :heading(section) => not (old self).has(section)
+    :entry(index, _) => old @section is some(section) and (old self).entry(section, index) is none
+  }
+
+  claim if succeeds {
+    @section == if line is :heading(section) { some(section) } else { old @section }
+  }
+
+  claim if succeeds {
+    every section: Section {
+      @has(section) == ((old self).has(section) or line == :heading(section))
+    }
+  }
+
+  claim if succeeds {
+    every section: Section, index: Index {
+      @entry(section, index)
+        == if line is :entry(at, entry) and at == index and old @section == section {
+          some(entry)
+        } else {
+          (old self).entry(section, index)
+        }
+    }
+  }
+
   match line {
     :blank => {}
     :heading(section) => @begin(section)
