@@ -3,10 +3,14 @@
 // Walks a two-level guest page table for each address that's typed, and explains the result.
 import cli
 import io
+import user
 import ./commands
 import ./input
 import ./session { Session }
 import ./table_text
+
+// The program itself changes no file but the editor's temporary one, so it never changes FILE.
+claim never uses files except [files.read, user.any_editor]
 
 // Explains how a two-level page table translates each address that you type, or why it faults.
 data Options {

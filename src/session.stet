@@ -12,15 +12,47 @@ type Loaded = usable(Tables) | broken(Mistake)
 
 // The text is kept as it was written, with its comments and mistakes, for the next edit.
 pub type Session { text: Text, loaded: Loaded, pub readonly has_complained: Bool = false }
+  // What's loaded is never out of date with the text.
+  claim match @loaded {
+    :usable(tables) => table_text.parse(@text) returns parsed and identical(parsed, tables)
+    :broken(mistake) => table_text.parse(@text) fails found and found == mistake
+  }
 
 pub type Next = go_on | quit
 
 // Fails if the text has a Mistake.
 pub fn Session.new(text: Str) -> Session {
+  claim succeeds == (table_text.parse(text) succeeds)
+  claim if succeeds { result.text == text }
+
   Session { text, loaded: :usable(table_text.parse(text)) }
 }
 
 pub fn Session.run_line(edit self, line: Str) -> Next {
+  // Only a save changes the text, so no mistake or failure can lose it.
+  claim every user.any_editor returned edited {
+    @text == if edited is :saved(text) { text } else { old @text }
+  }
+
+  claim if not user.any_editor returned _ { @text == old @text }
+
+  // "edit" opens the editor on that text, and nothing else opens it.
+  claim user.any_editor.calls.size == if commands.parse(line) returns :edit_table { 1 } else { 0 }
+  claim before user.any_editor(opened, _, _) { opened == old @text }
+
+  // An access is answered from that text, and isn't answered at all while the text has a mistake.
+  claim if commands.parse(line) returns :walk(access) {
+    if table_text.parse(old @text) returns tables {
+      io.printed() == as_lines(explain.walk(tables, access)) and not io.print_error called
+    } else {
+      io.printed() == [] and io.print_error called and @has_complained
+    }
+  }
+
+  claim if commands.parse(line) fails {
+    io.printed() == [] and io.print_error called and @has_complained
+  }
+
   command = commands.parse(line) catch problem {
     @complain(problem.message)
     return :go_on
@@ -39,12 +71,28 @@ pub fn Session.run_line(edit self, line: Str) -> Next {
 
 fn Session.walk(edit self, access: Access) {
   match @loaded {
-    :usable(tables) => for line in explain.walk(tables, access) { Console.print(line) }
+    :usable(tables) => print_lines(explain.walk(tables, access))
     :broken(mistake) => @point_out(mistake)
   }
 }
 
+spec fn as_lines(lines: [Text]) -> [u8] { lines.flat_map(line => line.bytes + ['\n']) }
+
+fn print_lines(lines: [Text]) {
+  claim io.printed() == as_lines(lines)
+
+  for line in lines { Console.print(line) }
+}
+
 pub fn Session.edit_table(edit self) {
+  claim user.any_editor.calls.size == 1
+  claim before user.any_editor(opened, _, _) { opened == old @text }
+  claim every user.any_editor returned edited {
+    @text == if edited is :saved(text) { text } else { old @text }
+  }
+
+  claim if not user.any_editor returned _ { @text == old @text }
+
   edited = user.any_editor(@text, io.temp_folder(), ".txt") catch e {
     @complain("couldn't edit the table: {e}")
     return
