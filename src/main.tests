@@ -115,6 +115,15 @@ test "Up recalls the addresses that were tried, and skips edit and help" with sc
   })
 }
 
+test "Up recalls a mistyped line, so that it can be corrected" with scenarios {
+  with_tool(() => {
+    tool = start_at_terminal("mine")
+    press(tool, "w user\r", "{commands.Problem.no_address.message}\nwalk>")
+    press(tool, up, "walk> w user")
+    press(tool, " 0x1\r", "physical address 0xabcde001\nwalk>")
+  })
+}
+
 test "Ctrl-C drops the line, and Ctrl-D ends the run" with scenarios {
   with_tool(() => {
     tool = start_at_terminal("mine")

@@ -48,4 +48,17 @@ physical address 0xabcde123
 END
 test "$(cat "$(sed -n 's/.*saved is in //p' out)")" = '# draft'
 
+# An editor that's killed after a mistake doesn't bring back the older table, or lose the text.
+expect_session 'if grep -q 0xZ "$1"; then echo "# more" >> "$1"; kill -9 $$; fi; echo 0xZ > "$1"' \
+  'edit\nedit\n0x123\n' 1 <<'END'
+pagewalk: line 1: expected "directory", "table FRAME" or an entry, such as "0x020 PWU 0x00101"; type edit to fix the table
+pagewalk: the editor was killed by signal 9, so the table is unchanged; what you saved is in DRAFT
+pagewalk: line 1: expected "directory", "table FRAME" or an entry, such as "0x020 PWU 0x00101"; type edit to fix the table
+END
+printf '0xZ\n# more\n' | cmp - "$(sed -n 's/.*saved is in //p' out)"
+
+# VISUAL is used in place of EDITOR.
+echo edit | VISUAL=true EDITOR=false "$PROGRAM" table > out
+grep -q '^Loaded' out
+
 cmp table original
