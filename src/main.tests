@@ -229,3 +229,27 @@ test "a bad command line is refused" with scenarios {
     expect refused.exit_code == 2 and refused.stdout == ""
   })
 }
+
+test "however the streams are redirected, each editor has the terminal" with scenarios {
+  (is_input_piped, has_piped_output) = (each(false, true), each(false, true))
+  with_tool(["EDITOR=fake", "TERM={each("xterm", "dumb")}"], () => {
+    fake_editor.plan(Visit { saves: mine.replace("0xabcde", "0x11111") })
+    fake_editor.plan(Visit { saves: mine.replace("0xabcde", "0x22222") })
+    lines = "0x1\nedit\n0x2\nedit\n0x3\nquit\n"
+    tool = start_command(
+      "mine",
+      piped_input: if is_input_piped { some(lines.bytes) } else { none },
+      has_piped_output: has_piped_output,
+      has_terminal: true,
+    )
+
+    if not is_input_piped { tool.type_text(lines) }
+    expect tool.wait_for_exit(1s) == 0
+    expect fake_editor.opened().size == 2 and fake_editor.always_had_terminal()
+    expect tool.stdout().lines().filter(line => line.starts_with("physical")) == [
+      "physical address 0xabcde001",
+      "physical address 0x11111002",
+      "physical address 0x22222003",
+    ]
+  })
+}
