@@ -5,6 +5,7 @@
 - **Which cause is reported when one entry denies both the write and the user?** Both, since setting just one of the bits wouldn't cure the fault. When the two levels deny different things, only the directory's cause is reported.
 - **What if a present directory entry names a frame that has no table written for it?** It's read as a table with no present entries, and the walk says that the table is missing.
 - **Should edits outlast the run?** The spec names no file to keep them in, so they don't. A FILE to start from is only read.
+- **Should a piped `edit` be refused when there's no terminal, as under cron or in a background job?** It's allowed, so that a script can stand in for the editor. But the editor then shares standard input. One that reads it, such as ed or vi, takes the lines after `edit` as its own commands, and they may go unanswered with no warning.
 
 ## Rules that must always hold
 1. A successful walk gives me the page frame shifted left 12 bits plus my offset, from the entries that bits 31 to 22 and 21 to 12 select.
@@ -21,7 +22,7 @@
 - After an edit with a mistake, addresses are refused until it's fixed, and `edit` reopens the text as it was saved.
 - Bytes that aren't UTF-8 come back from the editor as U+FFFD, which is a mistake outside a comment. A FILE that has any is refused.
 - If the editor fails, the table is unchanged. Anything that it had saved stays in a temporary file, whose name is printed.
-- The editor shares standard input, so a piped `edit` suits only an editor that doesn't read it, such as a script.
+- The editor reads the keyboard even if addresses are piped in, and those after `edit` are answered when it ends.
 - Case doesn't matter, and an access's words may come in any order. `read`, `write`, `supervisor`, `?` and `exit` are accepted too.
 - History lasts for one run. It keeps mistyped lines, so that they can be corrected, but not `edit` or `help`. A paste of several lines is kept whole, as one entry. Ctrl-C drops the line that's being typed.
 - A fault is an answer, and exits with 0. Without a terminal, the exit code is 1 if a line was refused or an edit went wrong. It's 2 for a bad command line, input that can't be read or a FILE with a mistake.

@@ -5,4 +5,5 @@ limits src/main.stet
   may read args
   may edit $TMPDIR, /tmp
   may run anything  // The editor is whatever VISUAL or EDITOR names.
-  only src/session may use programs
+  only src/session, src/input may use programs  // Taking over standard input counts as this.
+  only src/session may use Exec.spawn

@@ -39,8 +39,20 @@ fn is_edit_or_help(typed: Str) -> Bool {
   command is :edit_table | :help
 }
 
+// An editor inherits standard input, and would take the lines after "edit" for its keys. So the
+// terminal becomes standard input, if there is one.
+pub fn run_piped_lines(edit session: Session) {
+  piped = terminal.take_over_input() catch _ {
+    // There's no terminal, or the input is something like a folder, which reading will report.
+    run_plain_lines(edit session, label: "")
+    return
+  }
+
+  with Stdin = piped { run_plain_lines(edit session, label: "") }
+}
+
 // Prints the label before it reads each line.
-pub fn run_plain_lines(edit session: Session, label: Str) {
+fn run_plain_lines(edit session: Session, label: Str) {
   var reader = io.stdin()
   loop {
     if not label.is_empty() { io.write_stdout(label) }

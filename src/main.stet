@@ -26,7 +26,7 @@ fn starting_text(file: cli.File?) -> Text {
 fn run(options: Options) -> u8 {
   var session = Session(starting_text(options.file))
   if not Terminal.is_terminal(:input) {
-    input.run_plain_lines(edit session, label: "")
+    input.run_piped_lines(edit session)
     return if session.has_complained { 1 } else { 0 }
   }
 

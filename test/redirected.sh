@@ -27,3 +27,8 @@ for command in 'cat typed | "$PROGRAM"' '"$PROGRAM" < typed'; do
   on_terminal "$command" '0xabcde\r'
   test "$(grep -c '^physical address 0xabcde123' screen)" = 5000
 done
+
+# Input that can't be read is still named.
+on_terminal '"$PROGRAM" < .; echo "exit code $?"' ''
+grep -q '"standard input": it.s a folder' screen
+grep -q '^exit code 2' screen
