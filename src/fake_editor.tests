@@ -6,7 +6,7 @@ pub data Visit { saves: Text? = none, removes_file: Bool = false, exit_code: u8 
 
 // A test plans each visit with `answer_next`. An editor that's opened without one fails the test.
 pub port Writer {
-  visit(opened: Text, has_keyboard: Bool) -> Visit
+  visit(opened: Text, has_keyboard: Bool, has_screen: Bool) -> Visit
 }
 
 pub fn plan(visit: Visit) { Writer.visit.answer_next(visit) }
@@ -14,7 +14,9 @@ pub fn plan(visit: Visit) { Writer.visit.answer_next(visit) }
 // The text that the editor was opened on, for each visit so far.
 pub fn opened() -> List<Text> { Writer.visit.calls.map(call => copy call.args.opened) }
 
-pub fn always_had_terminal() -> Bool { Writer.visit.calls.all(call => call.args.has_keyboard) }
+pub fn always_had_terminal() -> Bool {
+  Writer.visit.calls.all(call => call.args.has_keyboard and call.args.has_screen)
+}
 
 pub fn run() -> u8 {
   // std/user starts a shell, and names the file in this variable.
@@ -23,7 +25,8 @@ pub fn run() -> u8 {
 }
 
 fn visit_file(file: Path) -> u8 {
-  visit = Writer.visit(io.read_text(file), Terminal.is_terminal(:input))
+  visit =
+    Writer.visit(io.read_text(file), Terminal.is_terminal(:input), Terminal.is_terminal(:output))
   if visit.saves is some(text) { io.save(file, text) }
   if visit.removes_file { io.remove(file) }
   visit.exit_code
