@@ -1,6 +1,7 @@
 // Carries out the commands that are typed during one run.
 import exec
 import io
+import terminal
 import user
 import ./commands
 import ./explain
@@ -93,7 +94,7 @@ pub fn Session.edit_table(edit self) {
 
   claim if not user.any_editor returned _ { @text == old @text }
 
-  edited = user.any_editor(@text, io.temp_folder(), ".txt") catch e {
+  edited = open_editor(@text) catch e {
     @complain("couldn't edit the table: {e}")
     return
   }
@@ -105,6 +106,15 @@ pub fn Session.edit_table(edit self) {
     :draft_left(draft, status) => @complain(
       "the editor {how_it_ended(status)}, so the table is unchanged; what you saved is in {draft}"
     )
+  }
+}
+
+// The editor draws on the terminal, if there is one, even when the answers go to a file or a pipe.
+fn open_editor(text: Str) -> user.EditResult {
+  terminal.take_over_output(
+    () => user.any_editor(text, io.temp_folder(), ".txt")
+  ) catch terminal.NoTerminal(_) {
+    user.any_editor(text, io.temp_folder(), ".txt")
   }
 }
 
