@@ -253,3 +253,13 @@ test "however the streams are redirected, each editor has the terminal" with sce
     ]
   })
 }
+
+test "Ctrl-C on a dumb terminal doesn't end the run, or lose the table" with scenarios {
+  with_tool(["EDITOR=fake", "TERM=dumb"], () => {
+    fake_editor.plan(Visit { saves: mine })
+    tool = start_at_terminal("")
+    tool.signal(:int)
+    expect tool.wait_for_exit(1s) is none
+    press(tool, "0x1\r", "physical address 0xabcde001\nwalk>")
+  })
+}
