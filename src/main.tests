@@ -1,6 +1,8 @@
 // These tests run the real main on a simulated machine.
 import extra/tui
-import server/scenarios { CommandResult, HostProcess, becomes_true, run_command, start_command }
+import server/scenarios {
+  CommandResult, HostProcess, becomes_true, run_command, start_command, wait,
+}
 import ./fake_editor { Visit }
 
 const mine = "directory\n0x0 PWU 0x1\ntable 0x1\n0x0 PWU 0xabcde\n"
@@ -259,6 +261,29 @@ test "Ctrl-C on a dumb terminal doesn't end the run, or lose the table" with sce
     fake_editor.plan(Visit { saves: mine })
     tool = start_at_terminal("")
     tool.signal(:int)
+    expect tool.wait_for_exit(1s) is none
+    press(tool, "0x1\r", "physical address 0xabcde001\nwalk>")
+  })
+}
+
+// Ctrl-C is a key while the line editor is open, which turns bracketed paste on. At any other time
+// a real terminal sends a signal, which the simulated one doesn't.
+fn press_ctrl_c(tool: HostProcess) {
+  shown = tool.terminal_output()
+  (opened, closed) = (shown.split_text("\u{1b}[?2004h").list(), "\u{1b}[?2004l")
+  is_key = opened.size > 1 and not opened[opened.size - 1].contains(closed)
+  if is_key { tool.type_text(ctrl_c) } else { tool.signal(:int) }
+}
+
+test "whenever Ctrl-C is pressed, the run goes on with the table that was saved" with scenarios {
+  delay = Duration.from_ms(each(0..80))
+  with_tool(["EDITOR=fake", "TERM={each("xterm", "dumb")}"], () => {
+    fake_editor.plan(Visit { saves: mine })
+    tool = start_at_terminal("")
+    fake_editor.plan(Visit {})
+    tool.type_text("edit\r")
+    wait(delay)
+    press_ctrl_c(tool)
     expect tool.wait_for_exit(1s) is none
     press(tool, "0x1\r", "physical address 0xabcde001\nwalk>")
   })
