@@ -24,5 +24,6 @@
 - If the editor fails, the table is unchanged. Anything that it had saved stays in a temporary file, whose name is printed.
 - The editor uses the terminal even if addresses are piped in or answers are sent elsewhere. Piped addresses after `edit` are answered when it ends.
 - Case doesn't matter, and an access's words may come in any order. `read`, `write`, `supervisor`, `?` and `exit` are accepted too.
-- History lasts for one run. It keeps mistyped lines, so that they can be corrected, but not `edit` or `help`. A paste of several lines is kept whole, as one entry. Ctrl-C drops the line that's being typed.
+- History lasts for one run. It keeps mistyped lines, so that they can be corrected, but not `edit` or `help`. A paste of several lines is kept whole, as one entry. A dumb terminal has no history.
+- Ctrl-C drops the line that's being typed, and doesn't end a run whose input is a terminal.
 - A fault is an answer, and exits with 0. Without a terminal, the exit code is 1 if a line was refused or an edit went wrong. It's 2 for a bad command line, input that can't be read or a FILE with a mistake.

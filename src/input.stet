@@ -1,6 +1,8 @@
 // Feeds a session its lines, from a prompt with history or from plain standard input.
 import io
 import screen_io
+import sockets
+import tasks
 import terminal
 import extra/prompt
 import ./commands
@@ -8,13 +10,13 @@ import ./session { Session }
 
 const prompt_label = "walk> "
 
-pub fn run_prompt(edit session: Session) {
+pub fn run_prompt(edit session: Session, interrupts: sockets.SignalQueue) {
   var line_editor = prompt.Input.new(prompt_label, [])
   loop {
     answer = terminal.prompt(screen => with screen_io.ScreenIo = screen {
       line_editor.read()
     }) catch terminal.NoTerminal(_) {
-      run_plain_lines(edit session, prompt_label)
+      run_plain_prompt(edit session, interrupts)
       return
     }
 
@@ -39,24 +41,40 @@ fn is_edit_or_help(typed: Str) -> Bool {
   command is :edit_table | :help
 }
 
+// Reads lines as the terminal itself edits them. At Ctrl-C it drops the line, and sends a signal.
+fn run_plain_prompt(edit session: Session, interrupts: sockets.SignalQueue) {
+  var reader = io.stdin()
+  loop {
+    io.write_stdout(prompt_label)
+    typed = tasks.cancel_when(
+      () => reader.read_line(),
+      () => { _ = interrupts.next() },
+    ) catch io.Error { reason: :canceled, .. } {
+      reader.skip(reader.buffered().size)  // Ctrl-D may have passed on the start of the line.
+      io.write_stdout("\n")
+      continue
+    }
+
+    line = typed else return
+    if session.run_line(line.utf8_lossy()) is :quit { return }
+  }
+}
+
 // An editor inherits standard input, and would take the lines after "edit" for its keys. So the
 // terminal becomes standard input, if there is one.
 pub fn run_piped_lines(edit session: Session) {
   piped = terminal.take_over_input() catch _ {
     // There's no terminal, or the input is something like a folder, which reading will report.
-    run_plain_lines(edit session, label: "")
+    run_stdin_lines(edit session)
     return
   }
 
-  with Stdin = piped { run_plain_lines(edit session, label: "") }
+  with Stdin = piped { run_stdin_lines(edit session) }
 }
 
-// Prints the label before it reads each line.
-fn run_plain_lines(edit session: Session, label: Str) {
+fn run_stdin_lines(edit session: Session) {
   var reader = io.stdin()
-  loop {
-    if not label.is_empty() { io.write_stdout(label) }
-    line = reader.read_line() else return
+  while reader.read_line() is some(line) {
     if session.run_line(line.utf8_lossy()) is :quit { return }
   }
 }

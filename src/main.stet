@@ -3,6 +3,7 @@
 // Walks a two-level guest page table for each address that's typed, and explains the result.
 import cli
 import io
+import sockets
 import user
 import ./commands
 import ./input
@@ -30,9 +31,13 @@ fn run(options: Options) -> u8 {
     return if session.has_complained { 1 } else { 0 }
   }
 
-  if options.file is none { session.edit_table() }
-  Console.print(commands.help)
-  input.run_prompt(edit session)
+  // The table is only in memory, so Ctrl-C mustn't end the run.
+  sockets.receive_signals([:int], interrupts => {
+    if options.file is none { session.edit_table() }
+    Console.print(commands.help)
+    input.run_prompt(edit session, interrupts)
+  })
+
   0
 }
 

@@ -68,7 +68,29 @@ type_session() {
   touch finished
 }
 
-touch out
-type_session | timeout 50 script -qec 'exec "$PROGRAM"' /dev/null > out
-test -e finished
+# Here Ctrl-C is a signal. It drops the line, even a part that Ctrl-D has passed on.
+type_dumb_session() {
+  at 'change? ' 's/0x12342/0xabcde/\r'
+  at 'leave? ' '\r'
+  at 'walk>' 'w \004user'
+  at 'user' '\003'
+  at 'walk>' '0x0804a123\r'
+  await 'kernel read of 0x0804a123'
+  await 'physical address 0xabcde123'
+
+  at 'walk>' '\004'
+  touch finished
+}
+
+# Takes the function that types.
+on_terminal() {
+  : > out
+  "$1" | timeout 50 script -qec 'exec "$PROGRAM"' /dev/null > out
+  rm finished
+}
+
+on_terminal type_session
 grep -q '0x04a  PWU  0x77777' drafts/*
+
+export TERM=dumb
+on_terminal type_dumb_session
