@@ -1,7 +1,7 @@
 // These tests run the real main on a simulated machine.
 import extra/tui
 import server/scenarios {
-  CommandResult, HostProcess, becomes_true, run_command, start_command, wait,
+  CommandResult, HostProcess, becomes_true, run_command, start_command, wait, write_file,
 }
 import ./fake_editor { Visit }
 
@@ -286,5 +286,22 @@ test "whenever Ctrl-C is pressed, the run goes on with the table that was saved"
     press_ctrl_c(tool)
     expect tool.wait_for_exit(1s) is none
     press(tool, "0x1\r", "physical address 0xabcde001\nwalk>")
+  })
+}
+
+test "a file is read even if a comment isn't UTF-8" with scenarios {
+  with_tool(() => {
+    write_file("latin", concat(["# caf", [u8(0xe9)], "\n", mine]))
+    expect run_command("latin", input: "0x1\n") == run_command("mine", input: "0x1\n")
+  })
+}
+
+test "elsewhere in a file, a byte that isn't UTF-8 is a mistake, with its line" with scenarios {
+  with_tool(() => {
+    write_file("latin", concat(["directory\n0x0 PWU 0x1", [u8(0xe9)], "\n"]))
+    expect run_command("latin", input: "0x1\n") == CommandResult {
+      exit_code: 2,
+      stderr: "pagewalk: line 2: {table_text.Problem.bad_frame.message}\n",
+    }
   })
 }
