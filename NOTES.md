@@ -20,7 +20,7 @@
 - The editor opens at the start only if standard input is a terminal and no FILE is given. With no editor set, the run goes on with the table that it has.
 - A table's first mistake is reported with its line. A repeated directory, table or index is a mistake. So is a carriage return between two parts of a line, since editors differ on whether it ends the line.
 - After an edit with a mistake, addresses are refused until it's fixed, and `edit` reopens the text as it was saved.
-- Bytes that aren't UTF-8 come back from the editor as U+FFFD, which is a mistake outside a comment. A FILE that has any is refused.
+- Bytes that aren't UTF-8, from the editor or a FILE, are read as U+FFFD. That's a mistake outside a comment. In a comment, it's what the next `edit` shows.
 - If the editor fails, the table is unchanged. Anything that it had saved stays in a temporary file, whose name is printed.
 - The editor uses the terminal even if addresses are piped in or answers are sent elsewhere. Piped addresses after `edit` are answered when it ends.
 - Case doesn't matter, and an access's words may come in any order. `read`, `write`, `supervisor`, `?` and `exit` are accepted too.

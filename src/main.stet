@@ -20,8 +20,9 @@ data Options {
 
 Options is cli.Cli { file as "FILE" }
 
+// A file is decoded as what an editor saves is, so a copy of a table that worked can be read.
 fn starting_text(file: cli.File?) -> Text {
-  if file is some(named) { io.read_text(named.path()) } else { table_text.sample }
+  if file is some(named) { io.read(named.path()).utf8_lossy() } else { table_text.sample }
 }
 
 fn run(options: Options) -> u8 {
