@@ -30,6 +30,9 @@ pub fn Session.new(text: Str) -> Session {
 }
 
 pub fn Session.run_line(edit self, line: Str) -> Next {
+  // The table is lost with the run, so no other line may end it.
+  claim (result == :quit) == (commands.parse(line) returns :quit)
+
   // Only a save changes the text, so no mistake or failure can lose it.
   claim every user.any_editor returned edited {
     @text == if edited is :saved(text) { text } else { old @text }
