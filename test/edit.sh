@@ -61,4 +61,9 @@ printf '0xZ\n# more\n' | cmp - "$(sed -n 's/.*saved is in //p' out)"
 echo edit | VISUAL=true EDITOR=false "$PROGRAM" table > out
 grep -q '^Loaded' out
 
+# With no shell to run it, the editor can't be started.
+printf 'edit\n0x123\n' | PATH=/nowhere EDITOR=true "$PROGRAM" table > out 2>&1 && exit 1
+grep -qx "pagewalk: the editor couldn't be started, so the table is unchanged" out
+grep -qx 'physical address 0xabcde123' out
+
 cmp table original
