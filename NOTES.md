@@ -4,8 +4,9 @@
 - **Does a kernel write to a read-only page fault?** The spec makes no exception for the kernel, so it faults, as on an x86 with CR0.WP set.
 - **Which cause is reported when one entry denies both the write and the user?** Both, since setting just one of the bits wouldn't cure the fault. When the two levels deny different things, only the directory's cause is reported.
 - **What if a present directory entry names a frame that has no table written for it?** It's read as a table with no present entries, and the walk says that the table is missing.
-- **Should edits outlast the run?** The spec names no file to keep them in, so they don't. A FILE to start from is only read.
+- **Should edits outlast the run?** The spec names no file to keep them in, so they don't. A FILE to start from is only read. `quit`, Ctrl-D and a closed terminal drop the edits without asking.
 - **Should a piped `edit` be refused when there's no terminal, as under cron or in a background job?** It's allowed, so that a script can stand in for the editor. But the editor then shares standard input. One that reads it, such as ed or vi, takes the lines after `edit` as its own commands, and they may go unanswered with no warning.
+- **Should an editor that returns at once get a warning?** One with its own window, such as `code` without `--wait`, looks just like an editor that was left with no change. The old table is reported as loaded, and what's saved later is never read.
 
 ## Rules that must always hold
 1. A successful walk gives me the page frame shifted left 12 bits plus my offset, from the entries that bits 31 to 22 and 21 to 12 select.
