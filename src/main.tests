@@ -1,7 +1,8 @@
 // These tests run the real main on a simulated machine.
 import extra/tui
 import server/scenarios {
-  CommandResult, HostProcess, becomes_true, run_command, start_command, wait, write_file,
+  CommandResult, HostProcess, becomes_true, main_host, read_file, run_command, set_disk_fault,
+  start_command, wait, write_file,
 }
 import ./fake_editor { Visit }
 
@@ -303,5 +304,63 @@ test "elsewhere in a file, a byte that isn't UTF-8 is a mistake, with its line" 
       exit_code: 2,
       stderr: "pagewalk: line 2: {table_text.Problem.bad_frame.message}\n",
     }
+  })
+}
+
+fn sample_with(bits: Str) -> Text { table_text.sample.replace("0x04a  P-U", "0x04a  {bits}") }
+
+fn temporary_files() -> List<Text> {
+  main_host().edit_disk(disk => disk.files.keys().filter(path => path.starts_with("/tmp/")))
+}
+
+// Types the keys that end the run, and returns the file that it says the table is in.
+fn leave_and_keep(tool: HostProcess, keys: Str) -> Text {
+  tool.type_text(keys)
+  expect tool.wait_for_exit(1s) == 0
+  [path] = temporary_files() else panic("there isn't exactly one temporary file")
+  expect tool.terminal_output()
+    .trim()
+    .ends_with("Your table is in {path}. Give that as FILE to go on with it.")
+  copy path
+}
+
+test "leaving keeps the edited table, and the next run can go on with it" with scenarios {
+  keys = each(ctrl_d, "quit\r", "exit\r")
+  with_editor(() => {
+    fake_editor.plan(Visit { saves: sample_with("PWU") })
+    path = leave_and_keep(start_at_terminal(""), keys)
+    expect read_file(path) == sample_with("PWU")
+    expect run_command(path, input: "w user 0x0804a123").stdout
+      .ends_with("physical address 0x12342123\n")
+  })
+}
+
+test "a table that's changed back isn't kept" with scenarios {
+  with_editor(() => {
+    write_file("copy", table_text.sample)
+    tool = start_at_terminal("copy")
+    for bits in ["PWU", "P-U"] {
+      fake_editor.plan(Visit { saves: sample_with(bits) })
+      tool.type_text("edit\r")
+      wait(1s)
+    }
+
+    tool.type_text("quit\r")
+    expect tool.wait_for_exit(1s) == 0
+    expect screen(tool).count(loaded_sample) == 2 and not screen(tool).contains("Your table")
+    expect temporary_files().is_empty() and read_file("copy") == table_text.sample
+  })
+}
+
+test "a table that can't be kept is printed, after the reason" with scenarios {
+  with_editor(() => {
+    fake_editor.plan(Visit { saves: sample_with("PWU") })
+    tool = start_at_terminal("")
+    set_disk_fault(:full)
+    tool.type_text("quit\r")
+    expect tool.wait_for_exit(1s) == 1
+    shown = tool.terminal_output().replace("\r\n", "\n")
+    expect shown.contains("pagewalk: couldn't keep your table: ")
+    expect shown.ends_with("the disk is full. Here is its text:\n{sample_with("PWU")}")
   })
 }
