@@ -1,5 +1,6 @@
 // Stands in for the user's editor on a simulated machine, where it runs as a process of its own.
 import io
+import server/scenarios { main_host }
 
 // What happens in one run of the editor, in this order.
 pub data Visit { saves: Text? = none, removes_file: Bool = false, exit_code: u8 = 0 }
@@ -16,6 +17,11 @@ pub fn opened() -> List<Text> { Writer.visit.calls.map(call => copy call.args.op
 
 pub fn always_had_terminal() -> Bool {
   Writer.visit.calls.all(call => call.args.has_keyboard and call.args.has_screen)
+}
+
+// The paths of the drafts and tables that are left on the machine.
+pub fn temporary_files() -> List<Text> {
+  main_host().edit_disk(disk => disk.files.keys().filter(path => path.starts_with("/tmp/")))
 }
 
 pub fn run() -> u8 {

@@ -1,10 +1,10 @@
 // These tests run the real main on a simulated machine.
 import extra/tui
 import server/scenarios {
-  CommandResult, HostProcess, becomes_true, main_host, read_file, run_command, set_disk_fault,
-  start_command, wait, write_file,
+  CommandResult, HostProcess, becomes_true, read_file, run_command, set_disk_fault, start_command,
+  wait, write_file,
 }
-import ./fake_editor { Visit }
+import ./fake_editor { Visit, temporary_files }
 
 const mine = "directory\n0x0 PWU 0x1\ntable 0x1\n0x0 PWU 0xabcde\n"
 const broken = "directory\n0x0 PWX 0x1\n"
@@ -308,10 +308,6 @@ test "elsewhere in a file, a byte that isn't UTF-8 is a mistake, with its line" 
 }
 
 fn sample_with(bits: Str) -> Text { table_text.sample.replace("0x04a  P-U", "0x04a  {bits}") }
-
-fn temporary_files() -> List<Text> {
-  main_host().edit_disk(disk => disk.files.keys().filter(path => path.starts_with("/tmp/")))
-}
 
 // Types the keys that end the run, and returns the file that it says the table is in.
 fn leave_and_keep(tool: HostProcess, keys: Str) -> Text {

@@ -1,6 +1,6 @@
-// Runs the real main through any order of edits and walks, beside a model of rules 6 and 7.
-import server/scenarios { HostProcess, read_file, set_disk_fault, start_command, wait, write_file }
-import ./fake_editor { Visit }
+// Runs the real main through any order of edits and walks, beside a model of rules 6 to 8.
+import server/scenarios { HostProcess, read_file, set_disk_fault, start_command, wait }
+import ./fake_editor { Visit, temporary_files }
 import ./main as program
 
 // Each text that's written has its own number, so an answer shows which one it came from.
@@ -44,6 +44,7 @@ type Action =
   | mistype
   | save_table
   | save_mistake
+  | save_first_table
   | save_nothing
   | fail_at_once
   | fail_after_table
@@ -51,88 +52,147 @@ type Action =
   | remove_file
   | edit_with_full_disk
 
-// The running tool, and the model of what it should hold.
-type Run {
-  tool: HostProcess,
-  saved: Version,
+// One line to enter, what the editor then does if it opens, and what should be printed.
+data Step { line: Text, visit: Visit? = none, has_full_disk: Bool = false, reply: Reply }
+
+const first_version = Version { number: 0, has_mistake: false }
+const draft_words = "; what you saved is in "
+const file_error = "pagewalk: couldn't edit the table: "
+
+// What a run should do. `opened` has the text that each editor is opened on.
+type Model {
+  saved: Version = first_version,
   last_number: Int = 0,
-  drafts: List<(Text, Version)> = [],
-  has_complained: Bool = false,
+  steps: List<Step> = [],
+  opened: List<Text> = [],
+  drafts: List<Text> = [],
 }
 
-fn Run.enter(edit self, line: Str) -> Reply {
-  (stdout_size, stderr_size) = (@tool.stdout().size, @tool.stderr().size)
-  @tool.type_text("{line}\n")
-  wait(1s)
-  reply = Reply { stdout: @tool.stdout()[stdout_size..], stderr: @tool.stderr()[stderr_size..] }
-  if not reply.stderr.is_empty() { @has_complained = true }
-  reply
+fn Model.new(actions: [Action]) -> Model {
+  var model = Model {}
+  for action in actions { model.act(action) }
+  model
 }
 
 // Whatever came before, the editor opens on the text that was last saved, byte for byte.
-fn Run.open_editor(edit self, visit: Visit) -> Reply {
-  earlier = fake_editor.opened()
-  fake_editor.plan(visit)
-  reply = @enter("edit")
-  expect fake_editor.opened() == earlier + [@saved.text()]
-  reply
+fn Model.open_editor(edit self, visit: Visit, reply: Reply) {
+  @opened.push(@saved.text())
+  @steps.push(Step { line: "edit", visit, reply })
 }
 
-fn Run.new_version(edit self, has_mistake: Bool) -> Version {
+fn Model.new_version(edit self, has_mistake: Bool) -> Version {
   @last_number += 1
   Version { number: @last_number, has_mistake }
 }
 
-fn expect_file_error(reply: Reply) {
-  expect reply.stdout == "" and reply.stderr.starts_with("pagewalk: couldn't edit the table: ")
+fn Model.save(edit self, version: Version) {
+  @open_editor(Visit { saves: version.text() }, version.load_reply())
+  @saved = version
 }
 
-fn Run.act(edit self, action: Action) {
+fn Model.act(edit self, action: Action) {
   unchanged = "the editor exited with code 3, so the table is unchanged"
+  refusal = Reply { stderr: "{file_error}REASON\n" }
   match action {
-    :walk => expect @enter("0x123") == @saved.walk_reply()
-    :mistype => expect @enter("0x12g") == complaint(commands.Problem.bad_address.message)
-    :save_table | :save_mistake => {
-      version = @new_version(has_mistake: action == :save_mistake)
-      expect @open_editor(Visit { saves: version.text() }) == version.load_reply()
-      @saved = version
+    :walk => @steps.push(Step { line: "0x123", reply: @saved.walk_reply() })
+    :mistype => {
+      @steps.push(Step { line: "0x12g", reply: complaint(commands.Problem.bad_address.message) })
     }
-    :save_nothing => expect @open_editor(Visit {}) == @saved.load_reply()
-    :fail_at_once => expect @open_editor(Visit { exit_code: 3 }) == complaint(unchanged)
+    :save_table | :save_mistake => @save(@new_version(has_mistake: action == :save_mistake))
+    :save_first_table => @save(first_version)
+    :save_nothing => @open_editor(Visit {}, @saved.load_reply())
+    :fail_at_once => @open_editor(Visit { exit_code: 3 }, complaint(unchanged))
     :fail_after_table | :fail_after_mistake => {
-      version = @new_version(has_mistake: action == :fail_after_mistake)
-      reply = @open_editor(Visit { saves: version.text(), exit_code: 3 })
-      draft = reply.stderr.words().list().last() else panic("nothing was reported")
-      expect reply == complaint("{unchanged}; what you saved is in {draft}")
-      @drafts.push((draft, version))
+      draft = @new_version(has_mistake: action == :fail_after_mistake).text()
+      reply = complaint("{unchanged}{draft_words}DRAFT")
+      @open_editor(Visit { saves: draft, exit_code: 3 }, reply)
+      @drafts.push(draft)
     }
-    :remove_file => expect_file_error(@open_editor(Visit { removes_file: true }))
-    :edit_with_full_disk => {
-      set_disk_fault(:full)
-      expect_file_error(@enter("edit"))
-      set_disk_fault(:ok)
-    }
+    :remove_file => @open_editor(Visit { removes_file: true }, refusal)
+    :edit_with_full_disk => @steps.push(Step { line: "edit", has_full_disk: true, reply: refusal })
   }
 }
 
-fn check_run(actions: [Action]) {
-  first = Version { number: 0, has_mistake: false }
-  write_file("mine", first.text())
-  var run = Run { tool: start_command("mine"), saved: first }
-  for action in actions { run.act(action) }
-  run.tool.close_input()
-  expect run.tool.wait_for_exit(1s) == if run.has_complained { 1 } else { 0 }
+// The model can't know the name of a temporary file, so it has a word in its place.
+fn without_file_names(stderr: Str) -> Text {
+  lines = stderr.split('\n').map(line => {
+    if line.starts_with(file_error) { return "{file_error}REASON" }
+    (start, draft) = line.cut_text(draft_words)
+    if draft is none { "{line}" } else { "{start}{draft_words}DRAFT" }
+  })
 
-  // The starting file is untouched, and each draft outlasts the later edits and the run.
-  expect read_file("mine") == first.text()
-  for (path, version) in run.drafts { expect read_file(path) == version.text() }
+  lines.join("\n")
+}
+
+// Enters each line once the one before it has been answered.
+fn Model.check_each_step(self, tool: HostProcess, prompt: Str) {
+  wait(1s)
+  for step in @steps {
+    (stdout_size, stderr_size) = (tool.stdout().size, tool.stderr().size)
+    if step.visit is some(visit) { fake_editor.plan(visit) }
+    if step.has_full_disk { set_disk_fault(:full) }
+    tool.type_text("{step.line}\n")
+    wait(1s)
+    if step.has_full_disk { set_disk_fault(:ok) }
+    expect tool.stdout()[stdout_size..] == step.reply.stdout + prompt
+    expect without_file_names(tool.stderr()[stderr_size..]) == step.reply.stderr
+  }
+}
+
+// The starting file is untouched, and each draft outlasts the later edits and the run.
+fn Model.check_files(self, stderr: Str) {
+  expect fake_editor.opened() == @opened
+  expect read_file("mine") == first_version.text()
+  paths = stderr.lines().filter_map(line => line.cut_text(draft_words).1)
+  expect paths.map(path => read_file(path)) == @drafts.map(draft => some(copy draft))
+}
+
+fn check_piped_run(actions: [Action]) {
+  model = Model(actions)
+  tool = start_command("mine")
+  model.check_each_step(tool, prompt: "")
+  tool.close_input()
+  has_complained = model.steps.any(step => not step.reply.stderr.is_empty())
+  expect tool.wait_for_exit(1s) == if has_complained { 1 } else { 0 }
+  model.check_files(tool.stderr())
+  expect temporary_files().size == model.drafts.size
+}
+
+type Ending = quit | exit | end_of_input
+
+// However the run is left, the user still has the text that was last saved.
+fn check_terminal_run(actions: [Action], ending: Ending, has_full_disk: Bool) {
+  model = Model(actions)
+  tool = start_command("mine", has_piped_output: true, has_terminal: true)
+  model.check_each_step(tool, prompt: "walk> ")
+
+  stderr_size = tool.stderr().size
+  if has_full_disk { set_disk_fault(:full, optional: true) }
+  if ending is :end_of_input { tool.close_input() } else { tool.type_text("{ending.name}\n") }
+  exit_code = tool.wait_for_exit(1s)
+  last_words = tool.stderr()[stderr_size..]
+  kept = temporary_files().filter(path => not tool.stderr().contains("{draft_words}{path}"))
+  text = model.saved.text()
+  if model.saved == first_version {
+    expect exit_code == 0 and last_words == "" and kept.is_empty()
+  } else if has_full_disk {
+    (reason, rest) = last_words.cut('\n')
+    expect exit_code == 1 and reason.contains("the disk is full") and kept.is_empty()
+    expect rest == if text.ends_with("\n") { text } else { text + "\n" }
+  } else {
+    expect exit_code == 0 and kept.map(path => read_file(path)) == [some(text)]
+    expect last_words == "Your table is in {kept[0]}. Give that as FILE to go on with it.\n"
+  }
+
+  model.check_files(tool.stderr())
 }
 
 fn with_editor(scene: fn()) {
   scenarios.run(
     program.main,
     autostart: false,
-    settings: ["EDITOR=fake"],
+    settings: ["EDITOR=fake", "TERM=dumb"],
+    files: [("mine", first_version.text())],
     other_programs: _ => fake_editor.run(),
     scene,
   )
@@ -140,11 +200,19 @@ fn with_editor(scene: fn()) {
 
 test "after any two actions, the last text that was saved is walked and reopened" with scenarios {
   (first, second) = (each(Action.all), each(Action.all))
-  with_editor(() => check_run([first, :walk, second, :walk, :save_nothing]))
+  with_editor(() => check_piped_run([first, :walk, second, :walk, :save_nothing]))
 }
 
 type Actions = List<Action> where it.size <= 24
 
 test "any order of edits and walks agrees with the model" (actions: Actions) with scenarios {
-  with_editor(() => check_run(actions + [:walk, :save_nothing]))
+  with_editor(() => check_piped_run(actions + [:walk, :save_nothing]))
+}
+
+test "at a terminal, no way of leaving loses the last text that was saved" (
+  actions: Actions,
+  ending: Ending,
+  has_full_disk: Bool,
+) with scenarios {
+  with_editor(() => check_terminal_run(actions + [:walk, :save_nothing], ending, has_full_disk))
 }
