@@ -7,11 +7,12 @@ import sockets
 import user
 import ./commands
 import ./input
+import ./keeping
 import ./session { Session }
 import ./table_text
 
-// The program itself changes no file but the editor's temporary one, so it never changes FILE.
-claim never uses files except [files.read, user.any_editor]
+// The program itself only writes files that it has just created, so it never changes FILE.
+claim never uses files except [files.read, user.any_editor, io.save_new_private]
 
 // Explains how a two-level page table translates each address that you type, or why it faults.
 data Options {
@@ -32,20 +33,44 @@ fn run(options: Options) -> u8 {
     return if session.has_complained { 1 } else { 0 }
   }
 
-  // The table is only in memory, so Ctrl-C mustn't end the run.
+  // The table is only in memory until it's kept, so Ctrl-C mustn't end the run.
   sockets.receive_signals([:int], interrupts => {
-    if options.file is none { session.edit_table() }
-    Console.print(commands.help)
-    input.run_prompt(edit session, interrupts)
+    run_at_terminal(edit session, interrupts, opens_editor: options.file is none)
   })
+}
 
-  0
+fn run_at_terminal(
+  edit session: Session,
+  interrupts: sockets.SignalQueue,
+  opens_editor: Bool,
+) -> u8 {
+  // However the prompt ends, a text that has changed is kept, and one that hasn't isn't.
+  claim if session.text == old session.text {
+    keeping.keep never called
+  } else {
+    keeping.keep(session.text) called
+  }
+
+  first_text = copy session.text
+  if opens_editor { session.edit_table() }
+  Console.print(commands.help)
+  exit_code: u8 = {
+    input.run_prompt(edit session, interrupts)
+    0
+  } catch e {
+    report("{e}")
+  }
+
+  if session.text != first_text and not keeping.keep(session.text) { return 1 }
+  exit_code
+}
+
+fn report(problem: Str) -> u8 {
+  io.print_error("pagewalk: {problem}")
+  2
 }
 
 fn main() -> u8 {
   options = cli.read<Options>("pagewalk") catch e { return cli.report(e) }
-  run(options) catch e {
-    io.print_error("pagewalk: {e}")
-    2
-  }
+  run(options) catch e { report("{e}") }
 }

@@ -360,3 +360,29 @@ test "a table that can't be kept is printed, after the reason" with scenarios {
     expect shown.ends_with("the disk is full. Here is its text:\n{sample_with("PWU")}")
   })
 }
+
+test "a run that ends with an error at the prompt keeps the table too" with scenarios {
+  with_tool(["EDITOR=fake", "TERM=dumb"], () => {
+    fake_editor.plan(Visit { saves: mine })
+    tool = start_command("", has_piped_output: true, has_terminal: true)
+    wait(1s)
+    tool.close_output()
+    tool.type_text("\n")
+    expect tool.wait_for_exit(1s) == 2
+    expect temporary_files().map(path => read_file(path)) == [some(copy mine)]
+  })
+}
+
+test "whenever Ctrl-C is pressed after quit, the table is kept" with scenarios {
+  delay = Duration.from_ms(each(0..40))
+  with_tool(["EDITOR=fake", "TERM={each("xterm", "dumb")}"], () => {
+    fake_editor.plan(Visit { saves: mine })
+    tool = start_at_terminal("")
+    set_disk_fault(:slow(10ms))
+    tool.type_text("quit\r")
+    wait(1ms + delay)
+    press_ctrl_c(tool)
+    expect tool.wait_for_exit(5s) == 0
+    expect temporary_files().map(path => read_file(path)) == [some(copy mine)]
+  })
+}

@@ -12,7 +12,11 @@ import ./table_text { Mistake }
 type Loaded = usable(Tables) | broken(Mistake)
 
 // The text is kept as it was written, with its comments and mistakes, for the next edit.
-pub type Session { text: Text, loaded: Loaded, pub readonly has_complained: Bool = false }
+pub type Session {
+  pub readonly text: Text,
+  loaded: Loaded,
+  pub readonly has_complained: Bool = false,
+}
   // What's loaded is never out of date with the text.
   claim match @loaded {
     :usable(tables) => table_text.parse(@text) returns parsed and identical(parsed, tables)
@@ -30,7 +34,7 @@ pub fn Session.new(text: Str) -> Session {
 }
 
 pub fn Session.run_line(edit self, line: Str) -> Next {
-  // The table is lost with the run, so no other line may end it.
+  // No other line may end the run.
   claim (result == :quit) == (commands.parse(line) returns :quit)
 
   // Only a save changes the text, so no mistake or failure can lose it.

@@ -19,6 +19,7 @@ stty -a | grep -q ' icanon'
 printf 'change? '
 read -r change
 sed "$change" "$1" > "$1.new"
+cp "$1.new" saved
 mv "$1.new" "$1"
 printf 'leave? '
 read -r _
@@ -82,15 +83,37 @@ type_dumb_session() {
   touch finished
 }
 
-# Takes the function that types.
+# Even root can't write in a folder that's gone.
+type_session_without_folder() {
+  at 'change? ' '/0x04a/s/P-U/PWU/\r'
+  at 'leave? ' '\r'
+  await 'walk>'
+  rm -r drafts
+  printf 'quit\r'
+  await "couldn't keep your table: "
+  await 'no such file or folder'
+  touch finished
+}
+
+# Takes the function that types, and the exit code if it isn't 0.
 on_terminal() {
   : > out
-  "$1" | timeout 50 script -qec 'exec "$PROGRAM"' /dev/null > out
+  code=0
+  "$1" | timeout 50 script -qec 'exec "$PROGRAM"' /dev/null > out || code=$?
   rm finished
+  test "$code" = "${2:-0}"
 }
+
+kept_file() { sed -n 's/.*Your table is in \(.*\)\. Give that as FILE to go on with it\..*/\1/p' out; }
 
 on_terminal type_session
 grep -q '0x04a  PWU  0x77777' drafts/*
+grep -q '0x04a  PWU  0xabcde' "$(kept_file)"
 
 export TERM=dumb
 on_terminal type_dumb_session
+cmp saved "$(kept_file)"
+test "$(stat -c %a "$(kept_file)")" = 600
+
+on_terminal type_session_without_folder 1
+tr -d '\r' < out | sed '1,/Here is its text:$/d' | cmp - saved
