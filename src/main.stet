@@ -29,6 +29,7 @@ fn starting_text(file: cli.File?) -> Text {
 fn run(options: Options) -> u8 {
   var session = Session(starting_text(options.file))
   if not Terminal.is_terminal(:input) {
+    if session.mistake() is some(mistake) { fail mistake }
     input.run_piped_lines(edit session)
     return if session.has_complained { 1 } else { 0 }
   }
@@ -52,6 +53,7 @@ fn run_at_terminal(
   }
 
   first_text = copy session.text
+  if session.mistake() is some(mistake) { session.point_out(mistake) }
   if opens_editor { session.edit_table() }
   Console.print(commands.help)
   exit_code: u8 = {

@@ -386,3 +386,33 @@ test "whenever Ctrl-C is pressed after quit, the table is kept" with scenarios {
     expect temporary_files().map(path => read_file(path)) == [some(copy mine)]
   })
 }
+
+test "a kept table with a mistake can be fixed at a terminal, but not piped to" with scenarios {
+  with_tool(["EDITOR=fake", "TERM={each("xterm", "dumb")}"], () => {
+    fake_editor.plan(Visit { saves: sample_with("PWX") })
+    path = leave_and_keep(start_at_terminal(""), "quit\r")
+    expect read_file(path) == sample_with("PWX")
+
+    mistake = "pagewalk: line 16: {table_text.Problem.bad_bits.message}"
+    tool = start_at_terminal(path)
+    expect tool.stderr().count("{mistake}; type edit to fix the table") == 1
+    press(tool, "0x0804a123\r", "type edit to fix the table\nwalk>")
+    expect tool.stderr().count(mistake) == 2 and not screen(tool).contains("directory index")
+
+    fake_editor.plan(Visit { saves: sample_with("PWU") })
+    press(tool, "edit\r", "{loaded_sample}\nwalk>")
+    press(tool, "0x0804a123\r", "physical address 0x12342123\nwalk>")
+    expect fake_editor.opened() == [table_text.sample, sample_with("PWX")]
+
+    expect run_command(path, input: "0x0804a123\n")
+      == CommandResult { exit_code: 2, stderr: "{mistake}\n" }
+  })
+}
+
+test "a file's mistake that's left as it was isn't kept again" with scenarios {
+  with_tool(() => {
+    tool = start_at_terminal("broken")
+    tool.type_text(ctrl_d)
+    expect tool.wait_for_exit(1s) == 0 and temporary_files().is_empty()
+  })
+}

@@ -25,12 +25,20 @@ pub type Session {
 
 pub type Next = go_on | quit
 
-// Fails if the text has a Mistake.
 pub fn Session.new(text: Str) -> Session {
-  claim succeeds == (table_text.parse(text) succeeds)
-  claim if succeeds { result.text == text }
+  claim result.text == text
 
-  Session { text, loaded: :usable(table_text.parse(text)) }
+  Session { text, loaded: load(text) }
+}
+
+fn load(text: Str) -> Loaded {
+  Loaded.usable(table_text.parse(text)) catch mistake { :broken(mistake) }
+}
+
+pub fn Session.mistake(self) -> Mistake? {
+  claim (result is none) == (table_text.parse(@text) succeeds)
+
+  if @loaded is :broken(mistake) { mistake } else { none }
 }
 
 pub fn Session.run_line(edit self, line: Str) -> Next {
@@ -107,7 +115,7 @@ pub fn Session.edit_table(edit self) {
   }
 
   match edited {
-    :saved(text) => @load(text)
+    :saved(text) => @replace_text(text)
     :no_editor => @complain("to edit the table, set VISUAL or EDITOR, as in: EDITOR=vi pagewalk")
     :failed(status) => @complain("the editor {how_it_ended(status)}, so the table is unchanged")
     :draft_left(draft, status) => @complain(
@@ -125,18 +133,19 @@ fn open_editor(text: Str) -> user.EditResult {
   }
 }
 
-fn Session.load(edit self, text: Str) {
+fn Session.replace_text(edit self, text: Str) {
   @text = text
-  tables = table_text.parse(text) catch mistake {
-    @loaded = :broken(mistake)
-    @point_out(mistake)
-    return
+  @loaded = load(text)
+  match @loaded {
+    :usable(tables) => print_loaded(tables)
+    :broken(mistake) => @point_out(mistake)
   }
+}
 
+fn print_loaded(tables: Tables) {
   directory_size = tables.directory.size.with_noun("directory entry", "directory entries")
   table_count = tables.by_frame.size.with_noun("page table", "page tables")
   Console.print("Loaded {directory_size} and {table_count}, for this run only.")
-  @loaded = :usable(tables)
 }
 
 fn how_it_ended(status: exec.ExitStatus) -> Text {
@@ -148,7 +157,7 @@ fn how_it_ended(status: exec.ExitStatus) -> Text {
   }
 }
 
-fn Session.point_out(edit self, mistake: Mistake) {
+pub fn Session.point_out(edit self, mistake: Mistake) {
   @complain("{mistake}; type edit to fix the table")
 }
 
