@@ -416,3 +416,23 @@ test "a file's mistake that's left as it was isn't kept again" with scenarios {
     expect tool.wait_for_exit(1s) == 0 and temporary_files().is_empty()
   })
 }
+
+const unchanged =
+  `The table is unchanged. If your editor is still open, make it wait, as in: EDITOR="code --wait"`
+
+test "an edit that changes nothing says so, which isn't an error" with scenarios {
+  with_editor(() => {
+    answer = run_command("", input: "0x08049010\n").stdout
+    expect answer.ends_with("physical address 0x12341010\n")
+    fake_editor.plan(Visit {})
+    expect run_command("", input: "edit\n0x08049010\n")
+      == CommandResult { stdout: "{unchanged}\n{answer}" }
+  })
+}
+
+test "so does the edit at the start" with scenarios {
+  with_editor(() => {
+    fake_editor.plan(Visit {})
+    expect start_at_terminal("").stdout().starts_with("{unchanged}\n{commands.help}\n")
+  })
+}

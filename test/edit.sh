@@ -35,6 +35,13 @@ physical address 0x77777123
 END
 grep -q '# mine' new
 
+# A mistake that an edit leaves as it was is pointed out again, after the notice.
+expect_session 'sed s/P-U/PWX/ "$1" > new; cmp -s new "$1" || cat new > "$1"' 'edit\nedit\n' 1 <<'END'
+pagewalk: line 4: the bits have to be P, W and U in that order, with - for one that's clear, as in P-U; type edit to fix the table
+The table is unchanged. If your editor is still open, make it wait, as in: EDITOR="code --wait"
+pagewalk: line 4: the bits have to be P, W and U in that order, with - for one that's clear, as in P-U; type edit to fix the table
+END
+
 expect_session 'exit 3' 'edit\n0x123\n' 1 <<'END'
 pagewalk: the editor exited with code 3, so the table is unchanged
 physical address 0xabcde123
