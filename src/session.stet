@@ -25,6 +25,9 @@ pub type Session {
 
 pub type Next = go_on | quit
 
+const unchanged_notice =
+  `The table is unchanged. If your editor is still open, make it wait, as in: EDITOR="code --wait"`
+
 pub fn Session.new(text: Str) -> Session {
   claim result.text == text
 
@@ -108,6 +111,15 @@ pub fn Session.edit_table(edit self) {
   }
 
   claim if not user.any_editor returned _ { @text == old @text }
+
+  // The notice is all that's printed for an edit that changed nothing, and no other edit gets it.
+  claim every user.any_editor returned edited {
+    if edited is :saved(text) and text == old @text {
+      io.printed() == as_lines([unchanged_notice])
+    } else {
+      Console.print(unchanged_notice) never called
+    }
+  }
 
   edited = open_editor(@text) catch e {
     @complain("couldn't edit the table: {e}")

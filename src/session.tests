@@ -1,4 +1,4 @@
-// Runs the real main through any order of edits and walks, beside a model of rules 6 to 8.
+// Runs the real main through any order of edits and walks, beside a model of rules 6 to 9.
 import server/scenarios { HostProcess, read_file, set_disk_fault, start_command, wait }
 import ./fake_editor { Visit, temporary_files }
 import ./main as program
@@ -39,12 +39,19 @@ fn Version.load_reply(self) -> Reply {
   @reply("Loaded 1 directory entry and 1 page table, for this run only.")
 }
 
+fn Version.unchanged_reply(self) -> Reply {
+  notice = "The table is unchanged. If your editor is still open, make it wait, as in: "
+    + `EDITOR="code --wait"`
+  Reply { stdout: "{notice}\n", stderr: @reply("").stderr }
+}
+
 type Action =
   | walk
   | mistype
   | save_table
   | save_mistake
   | save_first_table
+  | save_again
   | save_nothing
   | fail_at_once
   | fail_after_table
@@ -86,7 +93,8 @@ fn Model.new_version(edit self, has_mistake: Bool) -> Version {
 }
 
 fn Model.save(edit self, version: Version) {
-  @open_editor(Visit { saves: version.text() }, version.load_reply())
+  reply = if version == @saved { version.unchanged_reply() } else { version.load_reply() }
+  @open_editor(Visit { saves: version.text() }, reply)
   @saved = version
 }
 
@@ -100,7 +108,8 @@ fn Model.act(edit self, action: Action) {
     }
     :save_table | :save_mistake => @save(@new_version(has_mistake: action == :save_mistake))
     :save_first_table => @save(first_version)
-    :save_nothing => @open_editor(Visit {}, @saved.load_reply())
+    :save_again => @save(@saved)
+    :save_nothing => @open_editor(Visit {}, @saved.unchanged_reply())
     :fail_at_once => @open_editor(Visit { exit_code: 3 }, complaint(unchanged))
     :fail_after_table | :fail_after_mistake => {
       draft = @new_version(has_mistake: action == :fail_after_mistake).text()
