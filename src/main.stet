@@ -53,7 +53,7 @@ fn run_at_terminal(
   }
 
   first_text = copy session.text
-  if session.mistake() is some(mistake) { session.point_out(mistake) }
+  session.point_out_any_mistake()
   if opens_editor { session.edit_table() }
   Console.print(commands.help)
   exit_code: u8 = {

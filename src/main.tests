@@ -82,7 +82,7 @@ test "with no editor, the table stays as it was" with scenarios {
 }
 
 fn screen(tool: HostProcess) -> Text {
-  var pane = tui.Pane.new(100, 60, 0)
+  var pane = tui.Pane.new(160, 60, 0)
   _ = pane.push(tool.terminal_output().bytes)
   pane.frame(0).text().trim()
 }
@@ -184,7 +184,7 @@ test "the table that's saved at the start is the one that's walked and reopened"
     press(tool, "0x1\r", "physical address 0xabcde001\nwalk>")
 
     fake_editor.plan(Visit {})
-    press(tool, "edit\r", "for this run only.\nwalk>")
+    press(tool, "edit\r", "{unchanged}\nwalk>")
     expect fake_editor.opened() == [table_text.sample, mine]
   })
 }

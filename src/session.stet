@@ -127,6 +127,10 @@ pub fn Session.edit_table(edit self) {
   }
 
   match edited {
+    :saved(text) if text == @text => {
+      Console.print(unchanged_notice)
+      @point_out_any_mistake()
+    }
     :saved(text) => @replace_text(text)
     :no_editor => @complain("to edit the table, set VISUAL or EDITOR, as in: EDITOR=vi pagewalk")
     :failed(status) => @complain("the editor {how_it_ended(status)}, so the table is unchanged")
@@ -169,7 +173,11 @@ fn how_it_ended(status: exec.ExitStatus) -> Text {
   }
 }
 
-pub fn Session.point_out(edit self, mistake: Mistake) {
+pub fn Session.point_out_any_mistake(edit self) {
+  if @mistake() is some(mistake) { @point_out(mistake) }
+}
+
+fn Session.point_out(edit self, mistake: Mistake) {
   @complain("{mistake}; type edit to fix the table")
 }
 

@@ -66,7 +66,7 @@ printf '0xZ\n# more\n' | cmp - "$(sed -n 's/.*saved is in //p' out)"
 
 # VISUAL is used in place of EDITOR.
 echo edit | VISUAL=true EDITOR=false "$PROGRAM" table > out
-grep -q '^Loaded' out
+grep -q '^The table is unchanged' out
 
 # With no shell to run it, the editor can't be started.
 printf 'edit\n0x123\n' | PATH=/nowhere EDITOR=true "$PROGRAM" table > out 2>&1 && exit 1

@@ -21,6 +21,6 @@ awk 'BEGIN {
   for (page = 0; page < 1048576; page += 11) printf "physical address 0x%05xfff\n", 1048575 - page
 }' > expected
 
-EDITOR=true "$PROGRAM" table < typed > out
+EDITOR='echo "# edited" >>' "$PROGRAM" table < typed > out
 grep -q '^Loaded 1,024 directory entries and 1,024 page tables' out
 grep '^physical' out | cmp - expected
