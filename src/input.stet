@@ -4,6 +4,7 @@ import screen_io
 import sockets
 import tasks
 import terminal
+import user
 import extra/prompt
 import ./commands
 import ./session { Session }
@@ -63,6 +64,11 @@ fn run_plain_prompt(edit session: Session, interrupts: sockets.SignalQueue) {
 // An editor inherits standard input, and would take the lines after "edit" for its keys. So the
 // terminal becomes standard input, if there is one.
 pub fn run_piped_lines(edit session: Session) {
+  // No editor starts while there's anything for it to take from the pipe.
+  claim before user.any_editor(_, _, _) {
+    terminal.take_over_input returned _ or io.Reader.read_line returned none
+  }
+
   piped = terminal.take_over_input() catch _ {
     // There's no terminal, or the input is something like a folder, which reading will report.
     run_stdin_lines(edit session)

@@ -1,4 +1,4 @@
-// Runs the real main through any order of edits and walks, beside a model of rules 6 to 9.
+// Runs the real main through any order of edits and walks, beside a model of rules 6 to 10.
 import server/scenarios { HostProcess, read_file, set_disk_fault, start_command, wait }
 import ./fake_editor { Visit, temporary_files }
 import ./main as program
@@ -133,8 +133,8 @@ fn without_file_names(stderr: Str) -> Text {
   lines.join("\n")
 }
 
-// Enters each line once the one before it has been answered.
-fn Model.check_each_step(self, tool: HostProcess, prompt: Str) {
+// Types each line at the prompt, once the one before it has been answered.
+fn Model.check_each_step(self, tool: HostProcess) {
   wait(1s)
   for step in @steps {
     (stdout_size, stderr_size) = (tool.stdout().size, tool.stderr().size)
@@ -143,7 +143,7 @@ fn Model.check_each_step(self, tool: HostProcess, prompt: Str) {
     tool.type_text("{step.line}\n")
     wait(1s)
     if step.has_full_disk { set_disk_fault(:ok) }
-    expect tool.stdout()[stdout_size..] == step.reply.stdout + prompt
+    expect tool.stdout()[stdout_size..] == step.reply.stdout + "walk> "
     expect without_file_names(tool.stderr()[stderr_size..]) == step.reply.stderr
   }
 }
@@ -156,13 +156,38 @@ fn Model.check_files(self, stderr: Str) {
   expect paths.map(path => read_file(path)) == @drafts.map(draft => some(copy draft))
 }
 
-fn check_piped_run(actions: [Action]) {
-  model = Model(actions)
+fn expect_replies(tool: HostProcess, steps: [Step]) {
+  expect tool.stdout() == steps.map(step => copy step.reply.stdout).join("")
+  expect without_file_names(tool.stderr()) == steps.map(step => copy step.reply.stderr).join("")
+}
+
+type BatchSize = Int where 1 <= it <= 30
+
+// The lines arrive in batches, a second apart, with no terminal. Edits wait for the last batch,
+// so the disk can't be filled for just one of them, and that's left to the runs at a terminal.
+fn check_piped_run(actions: [Action], batch_size: BatchSize) {
+  model = Model(actions.filter(action => action != :edit_with_full_disk))
+  first_edit = model.steps.find_where(step => step.line == "edit") else model.steps.size
+  for step in model.steps {
+    if step.visit is some(visit) { fake_editor.plan(visit) }
+  }
+
   tool = start_command("mine")
-  model.check_each_step(tool, prompt: "")
+  var sent = 0
+  for batch in model.steps.chunks(batch_size) {
+    tool.type_text(batch.map(step => "{step.line}\n").join(""))
+    wait(1s)
+    sent += batch.size
+    if sent <= first_edit { expect_replies(tool, model.steps[..sent]) }
+  }
+
+  // A real editor would share the pipe, though the simulated one doesn't.
+  expect fake_editor.opened().is_empty()
+
   tool.close_input()
-  has_complained = model.steps.any(step => not step.reply.stderr.is_empty())
-  expect tool.wait_for_exit(1s) == if has_complained { 1 } else { 0 }
+  exit_code = tool.wait_for_exit(10s)
+  expect_replies(tool, model.steps)
+  expect exit_code == if model.steps.any(step => not step.reply.stderr.is_empty()) { 1 } else { 0 }
   model.check_files(tool.stderr())
   expect temporary_files().size == model.drafts.size
 }
@@ -173,7 +198,7 @@ type Ending = quit | exit | end_of_input
 fn check_terminal_run(actions: [Action], ending: Ending, has_full_disk: Bool) {
   model = Model(actions)
   tool = start_command("mine", has_piped_output: true, has_terminal: true)
-  model.check_each_step(tool, prompt: "walk> ")
+  model.check_each_step(tool)
 
   stderr_size = tool.stderr().size
   if has_full_disk { set_disk_fault(:full, optional: true) }
@@ -209,13 +234,22 @@ fn with_editor(scene: fn()) {
 
 test "after any two actions, the last text that was saved is walked and reopened" with scenarios {
   (first, second) = (each(Action.all), each(Action.all))
-  with_editor(() => check_piped_run([first, :walk, second, :walk, :save_nothing]))
+  actions: List<Action> = [first, :walk, second, :walk, :save_nothing]
+  is_piped = each(false, true)
+  with_editor(() => if is_piped {
+    check_piped_run(actions, batch_size: 1)
+  } else {
+    check_terminal_run(actions, :quit, has_full_disk: false)
+  })
 }
 
 type Actions = List<Action> where it.size <= 24
 
-test "any order of edits and walks agrees with the model" (actions: Actions) with scenarios {
-  with_editor(() => check_piped_run(actions + [:walk, :save_nothing]))
+test "any order of edits and walks agrees with the model, and no editor opens on an open pipe" (
+  actions: Actions,
+  batch_size: BatchSize,
+) with scenarios {
+  with_editor(() => check_piped_run(actions + [:walk, :save_nothing], batch_size))
 }
 
 test "at a terminal, no way of leaving loses the last text that was saved" (
@@ -224,4 +258,15 @@ test "at a terminal, no way of leaving loses the last text that was saved" (
   has_full_disk: Bool,
 ) with scenarios {
   with_editor(() => check_terminal_run(actions + [:walk, :save_nothing], ending, has_full_disk))
+}
+
+test "a piped edit on a full disk is refused, and the table stays as it was" with scenarios {
+  with_editor(() => {
+    tool = start_command("mine")
+    set_disk_fault(:full)
+    tool.type_text("edit\n0x123\n")
+    tool.close_input()
+    expect tool.wait_for_exit(1s) == 1
+    expect_replies(tool, Model([:edit_with_full_disk, :walk]).steps)
+  })
 }
