@@ -71,7 +71,7 @@ pub fn run_piped_lines(edit session: Session) {
 
   piped = terminal.take_over_input() catch _ {
     // There's no terminal, or the input is something like a folder, which reading will report.
-    run_stdin_lines(edit session)
+    run_lines_without_terminal(edit session)
     return
   }
 
@@ -83,4 +83,25 @@ fn run_stdin_lines(edit session: Session) {
   while reader.read_line() is some(line) {
     if session.run_line(line.utf8_lossy()) is :quit { return }
   }
+}
+
+// Here the editor has to share standard input, so it only starts once all of that has been read.
+fn run_lines_without_terminal(edit session: Session) {
+  var reader = io.stdin(), waiting = List<Text>()
+  while reader.read_line() is some(bytes) {
+    line = bytes.utf8_lossy()
+    if not waiting.is_empty() or is_edit(line) {
+      waiting.push(line)
+    } else if session.run_line(line) is :quit {
+      return
+    }
+  }
+
+  for line in waiting {
+    if session.run_line(line) is :quit { return }
+  }
+}
+
+fn is_edit(line: Str) -> Bool {
+  (commands.parse(line) is :edit_table) catch _ { false }
 }
