@@ -24,3 +24,11 @@ awk 'BEGIN {
 EDITOR='echo "# edited" >>' "$PROGRAM" table < typed > out
 grep -q '^Loaded 1,024 directory entries and 1,024 page tables' out
 grep '^physical' out | cmp - expected
+
+# At a terminal, all of the edited table is kept.
+if script --version 2>&1 | grep -q util-linux; then
+  mkdir kept
+  export TMPDIR="$PWD/kept" EDITOR='echo "# edited" >>' TERM=dumb SHELL=/bin/sh
+  printf 'edit\rquit\r' | timeout 50 script -qec '"$PROGRAM" table' /dev/null > screen
+  echo '# edited' | cat table - | cmp - kept/*
+fi
