@@ -1,7 +1,7 @@
 # Notes
 
 ## Open questions
-None.
+- **Does rule 10 cover a named pipe that's opened again after its input has ended?** The input ends when its last writer closes it, and nothing later is answered. But with no terminal the editor still shares that pipe, so it can read what a new writer sends. std/user can't give it another input.
 
 ## Rules that must always hold
 1. A successful walk gives me the page frame shifted left 12 bits plus my offset, from the entries that bits 31 to 22 and 21 to 12 select.
@@ -26,7 +26,7 @@ None.
 - When an editor ends well and leaves the text exactly as it was, "The table is unchanged" takes the place of the "Loaded" line, on standard output. That isn't an error. A mistake in the text is pointed out after it.
 - Bytes that aren't UTF-8, from the editor or a FILE, are read as U+FFFD. That's a mistake outside a comment. In a comment, it's what the next `edit` shows, and what a kept table has.
 - If the editor fails, the table is unchanged. Anything that it had saved stays in a temporary file, whose name is printed.
-- A run whose input is a terminal keeps its table as it ends, if the text differs from the one that it began with. The file is new, is in the temporary folder and is private to the user. Its name goes to standard error. If it can't be written, the reason and then the text go there instead.
+- A run whose input is a terminal keeps its table as it ends, even with an error at the prompt, if the text differs from the one that it began with. The file is new, is in the temporary folder and is private to the user. Its name goes to standard error. If it can't be written, the reason and then the text go there instead.
 - The editor uses the terminal even if addresses are piped in or answers are sent elsewhere. Piped addresses after `edit` are answered when it ends. With no terminal, `edit` first waits for the end of the input.
 - Case doesn't matter, and an access's words may come in any order. `read`, `write`, `supervisor`, `?` and `exit` are accepted too.
 - History lasts for one run. It keeps mistyped lines, so that they can be corrected, but not `edit` or `help`. A paste of several lines is kept whole, as one entry. A dumb terminal has no history.
