@@ -1,11 +1,11 @@
 # Notes
 
 ## Open questions
-- **Does rule 10 cover a named pipe that's opened again after its input has ended?** The input ends when its last writer closes it, and nothing later is answered. But with no terminal the editor still shares that pipe, so it can read what a new writer sends. std/user can't give it another input.
+- **Should a row's words need exactly eight digits?** The ticket doesn't ask for that, so any number that fits in 32 bits is a word. But then a paste that's cut off in its last word isn't noticed, and nor is an `xp /xg` dump whose upper halves are all 0.
 
 ## Rules that must always hold
-1. A successful walk gives me the page frame shifted left 12 bits plus my offset, from the entries that bits 31 to 22 and 21 to 12 select.
-2. My access succeeds exactly when both levels are present and both allow it.
+1. A successful walk gives me the page frame shifted left 12 bits plus my offset, from the entries that bits 31 to 22 and 21 to 12 select. For a 4 MB page, the frame is the directory entry's with its low ten bits clear, and the offset is bits 21 to 0.
+2. My access succeeds exactly when both levels are present and both allow it. A 4 MB page has only the directory's level. The answer is "can't tell" instead if the walk needs a word that's unknown, or if a 4 MB entry has any of bits 21 to 13 set.
 3. If an entry isn't present, the fault names the first such level, and never blames a permission.
 4. A write or user fault names the first level that denies my access, and the bit that does.
 5. I'm shown the entries that the walk read, and no others, and a fault gives the address that I typed.
@@ -13,12 +13,20 @@
 7. A mistake in my table, or an editor that fails, doesn't cost me what I wrote.
 8. Leaving a run at a terminal by `quit`, `exit` or Ctrl-D never costs me what I saved in the editor.
 9. I'm told whenever an edit that ended well changed nothing.
-10. No line that I pipe in ever reaches the editor.
+10. No line that I pipe in, up to the end of the input, ever reaches the editor.
+11. No physical address or fault that I'm given depends on memory that I didn't paste.
+12. With `cr3`, a table gives the same answers written under headings as dumped in full.
+13. A text without `cr3` gets the same answers as it did before dumps could be pasted.
 
 ## Other rules
 - A kernel write to a read-only page faults, as on an x86 with CR0.WP set.
 - An entry that denies both the write and the user reports both. When the two levels deny different things, only the directory's cause is reported.
-- A frame that has no table written for it has nothing present, and the walk says that the table is missing.
+- Without `cr3`, a frame that has no table written for it has nothing present, and the walk says that the table is missing. With `cr3`, its words are unknown unless rows give them.
+- With `cr3`, an entry that isn't present shows only that, its word and where that lies. A walk that needs an unknown word stops there, even if the directory denies the access.
+- With `cr3`, the "Loaded" line counts the entries and words that are given, and the frames that have a heading or a word.
+- With `cr3`, `table FRAME` for CR3's frame is the same heading as `directory`.
+- A row needs a space after its colon. A word that's given twice is a mistake even if both agree.
+- Without `cr3`, a row that's written correctly is a mistake whose reason asks for `cr3`, even if that line comes later.
 - The editor opens at the start only if standard input is a terminal and no FILE is given. With no editor set, the run goes on with the table that it has.
 - A table's first mistake is reported with its line. A repeated directory, table or index is a mistake. So is a carriage return between two parts of a line, since editors differ on whether it ends the line.
 - After an edit with a mistake, addresses are refused until it's fixed, and `edit` reopens the text as it was saved.
@@ -31,4 +39,4 @@
 - Case doesn't matter, and an access's words may come in any order. `read`, `write`, `supervisor`, `?` and `exit` are accepted too.
 - History lasts for one run. It keeps mistyped lines, so that they can be corrected, but not `edit` or `help`. A paste of several lines is kept whole, as one entry. A dumb terminal has no history.
 - Ctrl-C drops the line that's being typed, and doesn't end a run whose input is a terminal.
-- A fault is an answer, and exits with 0. If the input is a terminal, the exit code is 1 only when the table can't be kept. With other input, it's 1 if a line was refused or an edit went wrong, and 2 for a FILE with a mistake. It's 2 for a bad command line or input that can't be read.
+- A fault is an answer, and exits with 0. If the input is a terminal, the exit code is 1 only when the table can't be kept. With other input, it's 1 if a line was refused, an answer was "can't tell" or an edit went wrong, and 2 for a FILE with a mistake. It's 2 for a bad command line or input that can't be read.
