@@ -45,7 +45,7 @@ fn Entry.denial(self, access: Access) -> Cause? {
 }
 
 // Decides an access once both of its entries are known to be present.
-fn check_permissions(access: Access, directory_entry: Entry, table_entry: Entry) -> Outcome {
+pub fn check_permissions(access: Access, directory_entry: Entry, table_entry: Entry) -> Outcome {
   if directory_entry.denial(access) is some(cause) {
     return :fault(access.address, :directory, cause)
   }
