@@ -2,6 +2,7 @@
 import ./paging { Access, Address, Entries, Entry, Frame, Index }
 
 pub type Word = Int where 0 <= it <= 0xffff_ffff
+pub type LargeOffset = Int where 0 <= it <= 0x3f_ffff
 
 // A frame with a heading is known in full. Of any other, only the words that rows give are known.
 pub data Dump {
@@ -13,7 +14,7 @@ pub data Dump {
 // One word that a walk needed, which is none if it's unknown.
 pub data Reading { frame: Frame, index: Index, word: Word? }
 
-pub type Outcome = decided(paging.Outcome) | unknown_word(Address)
+pub type Outcome = decided(paging.Outcome) | unknown_word(Address) | depends_on_processor
 
 pub data Walk { directory: Reading, page_table: Reading? = none, outcome: Outcome }
 
@@ -32,6 +33,13 @@ fn encode(entry: Entry) -> Word {
   entry.frame * 4096 + Int(entry.is_user) * 4 + Int(entry.is_writable) * 2 + Int(entry.is_present)
 }
 
+// These three are for the directory's words. Bit 7 means nothing in a page table.
+pub fn maps_large_page(word: Word) -> Bool { (word & 0x81) == 0x81 }
+pub fn large_page_frame(word: Word) -> Frame { (word >> 22) << 10 }
+fn has_reserved_bits(word: Word) -> Bool { (word & 0x3f_e000) != 0 }
+
+pub fn large_offset(address: Address) -> LargeOffset { address & 0x3f_ffff }
+
 fn Dump.word(self, frame: Frame, index: Index) -> Word? {
   entries = @by_heading.get(frame) else return @by_row.get(frame)?.get(index)
   if entries.get(index) is some(entry) { encode(entry) } else { 0 }
@@ -49,8 +57,21 @@ pub fn Dump.walk(self, access: Access) -> Walk {
     return Walk { directory, outcome: not_present(access, :directory) }
   }
 
+  if maps_large_page(word) {
+    return Walk { directory, outcome: large_page_outcome(access, word) }
+  }
+
   page_table = @read(parent.frame, paging.table_index(access.address))
   Walk { directory, page_table, outcome: small_page_outcome(access, parent, page_table) }
+}
+
+fn large_page_outcome(access: Access, word: Word) -> Outcome {
+  if has_reserved_bits(word) { return :depends_on_processor }
+  if decode(word).denial(access) is some(cause) {
+    return :decided(:fault(access.address, :directory, cause))
+  }
+
+  :decided(:physical((large_page_frame(word) << 12) | large_offset(access.address)))
 }
 
 // The directory's permissions wait for the table's word, since a missing page is blamed first.

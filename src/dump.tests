@@ -51,3 +51,19 @@ test "the directory can serve as a page table" {
   access = Access { ..user_write, address: 0xffff_f080 }
   expect dump_of([(0x10_0ffc, 0x10_0007)]).walk(access).outcome == :decided(:physical(0x10_0080))
 }
+
+test "a 4 MB entry decides the access alone, and its bit 12 is ignored" {
+  expect dump_of([(0x10_0080, 0xffc0_1fff)]).walk(user_write) == Walk {
+    directory: Reading { frame: 0x100, index: 0x020, word: 0xffc0_1fff },
+    outcome: :decided(:physical(0xffc4_a123)),
+  }
+
+  expect outcome(0x40_0085, 0) == :decided(:fault(address, :directory, :write))
+  expect outcome(0x40_0081, 0) == :decided(:fault(address, :directory, :write_and_user))
+}
+
+test "any of bits 21 to 13 leaves a present 4 MB entry undecided, whatever it allows" {
+  bit = 1 << each(13..=21)
+  expect outcome(bit | each(0x87, 0x81), 0) == :depends_on_processor
+  expect outcome(bit | 0x86, 0) == :decided(:fault(address, :directory, :not_present))
+}

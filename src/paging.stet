@@ -33,7 +33,7 @@ pub fn table_index(address: Address) -> Index { (address >> 12) & 0x3ff }
 pub fn offset(address: Address) -> Offset { address & 0xfff }
 
 // Returns the reason that this entry's permission bits deny the access, if they do.
-fn Entry.denial(self, access: Access) -> Cause? {
+pub fn Entry.denial(self, access: Access) -> Cause? {
   denies_write = access.is_write and not @is_writable
   denies_user = access.is_user and not @is_user
   match (denies_write, denies_user) {
