@@ -1,4 +1,7 @@
 // Puts a walk into words.
+part explain_dump
+
+import ./dump { Dump, Reading, Word }
 import ./hex
 import ./paging { Access, Cause, Entry, Level, Outcome, Step, Tables }
 
@@ -29,13 +32,16 @@ pub fn walk(tables: Tables, access: Access) -> List<Text> {
 }
 
 fn access_line(access: Access) -> Text {
+  table_index = hex.index(paging.table_index(access.address))
+  offset = hex.offset(paging.offset(access.address))
+  "{access_start(access)}, table index {table_index}, offset {offset}"
+}
+
+fn access_start(access: Access) -> Text {
   mode = if access.is_user { "user" } else { "kernel" }
   kind = if access.is_write { "write" } else { "read" }
   directory_index = hex.index(paging.directory_index(access.address))
-  table_index = hex.index(paging.table_index(access.address))
-  offset = hex.offset(paging.offset(access.address))
-  "{mode} {kind} of {hex.address(access.address)}: "
-    + "directory index {directory_index}, table index {table_index}, offset {offset}"
+  "{mode} {kind} of {hex.address(access.address)}: directory index {directory_index}"
 }
 
 fn step_line(step: Step) -> Text {
@@ -46,14 +52,20 @@ fn step_line(step: Step) -> Text {
   }
 
   (place, contents) = match step {
-    :directory(index, entry) => ("directory[{hex.index(index)}]", describe(entry, "table frame"))
+    :directory(index, entry) => (directory_place(index), describe(entry, "table frame"))
     :page_table(frame, index, entry) => (table_place(frame, index), describe(entry, "page frame"))
     :missing_table(frame, index) =>
       (table_place(frame, index), copy "not present (no table is written for this frame)")
   }
 
+  entry_line(place, contents)
+}
+
+fn entry_line(place: Str, contents: Str) -> Text {
   "  {place.pad_end(table_place(0, 0).size)}  {contents}"
 }
+
+fn directory_place(index: paging.Index) -> Text { "directory[{hex.index(index)}]" }
 
 fn table_place(frame: paging.Frame, index: paging.Index) -> Text {
   "table {hex.frame(frame)}[{hex.index(index)}]"

@@ -143,3 +143,43 @@ test "any access through any entries is explained as the spec says" (
 ) {
   check_answer(access, upper, lower)
 }
+
+// Answers a user's write of 0x0804a123 from these words of frame 0x100, which has the directory.
+fn dumped_answer(words: [(paging.Index, Word)]) -> Answer {
+  var memory = Dump { directory_frame: 0x100, by_heading: Map(), by_row: Map() }
+  for (index, word) in words { memory.by_row.get_or_insert(0x100, Map())[index] = word }
+  dump_walk(memory, Access { address: 0x0804_a123, is_write: true, is_user: true })
+}
+
+test "a dump's answer has each word and where it lies, and a fault's error code" {
+  expect dumped_answer([(0x020, 0x10_0067), (0x04a, 0x5_a3e6)]) == Answer {
+    lines: [
+      "user write of 0x0804a123: directory index 0x020, table index 0x04a, offset 0x123",
+      "  directory[0x020]      present, writable, user, table frame 0x00100 (0x00100067 at 0x00100080)",
+      "  table 0x00100[0x04a]  not present (0x0005a3e6 at 0x00100128)",
+      "page fault at 0x0804a123, page table level: not present (P is clear), error code 0x6",
+    ],
+    is_decided: true,
+  }
+}
+
+test "a 4 MB page has no table index" {
+  expect dumped_answer([(0x020, 0x40_1085)]).lines == [
+    "user write of 0x0804a123: directory index 0x020, offset 0x04a123",
+    "  directory[0x020]      present, read-only, user, 4 MB page frame 0x00400 (0x00401085 at 0x00100080)",
+    "page fault at 0x0804a123, directory level: write denied (W is clear), error code 0x7",
+  ]
+}
+
+test "an unknown word is named, and neither kind of can't tell is decided" {
+  expect dumped_answer([]) == Answer {
+    lines: [
+      "user write of 0x0804a123: directory index 0x020, table index 0x04a, offset 0x123",
+      "  directory[0x020]      unknown",
+      "can't tell: the word at 0x00100080 isn't in the dump",
+    ],
+    is_decided: false,
+  }
+
+  expect not dumped_answer([(0x020, 0x2087)]).is_decided
+}

@@ -1,4 +1,5 @@
 // How numbers are written, in the table, at the prompt and in the answers.
+import ./dump { LargeOffset, Word }
 import ./paging { Address, Frame, Index, Offset }
 
 // The 0x is required, so that nobody has to guess whether 1000 is decimal.
@@ -33,6 +34,18 @@ pub fn offset(value: Offset) -> Text {
   claim spells(result, value, 3)
 
   "0x{value.hex(3)}"
+}
+
+pub fn large_offset(value: LargeOffset) -> Text {
+  claim spells(result, value, 6)
+
+  "0x{value.hex(6)}"
+}
+
+pub fn word(value: Word) -> Text {
+  claim spells(result, value, 8)
+
+  "0x{value.hex(8)}"
 }
 
 // The terms that the claims use.
