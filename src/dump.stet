@@ -18,6 +18,12 @@ pub type Outcome = decided(paging.Outcome) | unknown_word(Address) | depends_on_
 
 pub data Walk { directory: Reading, page_table: Reading? = none, outcome: Outcome }
 
+pub fn Dump.frame_count(self) -> Int { @by_heading.size + @by_row.size }
+
+pub fn Dump.entry_count(self) -> Int {
+  (@by_heading.map((_, entries) => entries.size) + @by_row.map((_, words) => words.size)).sum()
+}
+
 pub fn Reading.address(self) -> Address { @frame * 4096 + @index * 4 }
 
 pub fn decode(word: Word) -> Entry {

@@ -1,12 +1,17 @@
 import ./table_text
 
+fn tables_of(text: Str) -> Tables {
+  :tables(tables) = table_text.parse(text) else panic("the text has a cr3 line")
+  tables
+}
+
 fn user_write(text: Str, address: paging.Address) -> List<Text> {
-  walk(table_text.parse(text), Access { address, is_write: true, is_user: true })
+  walk(tables_of(text), Access { address, is_write: true, is_user: true })
 }
 
 test "a successful walk shows both entries and the physical address" {
   access = Access { address: 0xc010_0abc, is_write: false, is_user: false }
-  expect walk(table_text.parse(table_text.sample), access) == [
+  expect walk(tables_of(table_text.sample), access) == [
     "kernel read of 0xc0100abc: directory index 0x300, table index 0x100, offset 0xabc",
     "  directory[0x300]      present, writable, kernel only, table frame 0x00104",
     "  table 0x00104[0x100]  present, read-only, kernel only, page frame 0x00400",
@@ -89,7 +94,7 @@ fn check_answer(access: Access, upper: Written, lower: Written) {
   offset = spelled(bit_range(access.address, 11, 0), 3)
   (table, page) = (spelled(upper.frame, 5), spelled(lower.frame, 5))
   (other_table, other_page) = (spelled(upper.frame ^ 1, 5), spelled(lower.frame ^ 1, 5))
-  tables = table_text.parse("""
+  tables = tables_of("""
     table {other_table}
       {in_table} PWU {other_page}
     directory

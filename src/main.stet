@@ -31,7 +31,7 @@ fn run(options: Options) -> u8 {
   if not Terminal.is_terminal(:input) {
     if session.mistake() is some(mistake) { fail mistake }
     input.run_piped_lines(edit session)
-    return if session.has_complained { 1 } else { 0 }
+    return if session.has_complained or session.has_undecided_answer { 1 } else { 0 }
   }
 
   // The table is only in memory until it's kept, so Ctrl-C mustn't end the run.

@@ -436,3 +436,33 @@ test "so does the edit at the start" with scenarios {
     expect start_at_terminal("").stdout().starts_with("{unchanged}\n{commands.help}\n")
   })
 }
+
+test "with cr3, a frame that has no heading is unknown, which sets the exit code" with scenarios {
+  with_editor(() => {
+    fake_editor.plan(Visit { saves: "cr3 0x5018\ndirectory\n0x0 PWU 0x1" })
+    expect run_command("", input: "edit\n0x0\n0x400000\n") == CommandResult {
+      exit_code: 1,
+      stdout: """
+        Loaded 1 entry in 1 frame, with the directory at 0x00005000.
+        kernel read of 0x00000000: directory index 0x000, table index 0x000, offset 0x000
+          directory[0x000]      present, writable, user, table frame 0x00001 (0x00001007 at 0x00005000)
+          table 0x00001[0x000]  unknown
+        can't tell: the word at 0x00001000 isn't in the dump
+        kernel read of 0x00400000: directory index 0x001, table index 0x000, offset 0x000
+          directory[0x001]      not present (0x00000000 at 0x00005004)
+        page fault at 0x00400000, directory level: not present (P is clear), error code 0x0
+
+        """,
+    }
+  })
+}
+
+test "at a terminal, can't tell doesn't set the exit code" with scenarios {
+  with_tool(() => {
+    write_file("guest", "cr3 0x5000")
+    tool = start_at_terminal("guest")
+    press(tool, "0x0\r", "can't tell: the word at 0x00005000 isn't in the dump\nwalk>")
+    tool.type_text(ctrl_d)
+    expect tool.wait_for_exit(1s) == 0
+  })
+}

@@ -5,21 +5,23 @@ import terminal
 import user
 import ./commands
 import ./explain
-import ./paging { Access, Tables }
-import ./table_text { Mistake }
+import ./hex
+import ./paging { Access }
+import ./table_text { Contents, Mistake }
 
 // A text with a mistake replaces the tables too, so that no walk answers from an older version.
-type Loaded = usable(Tables) | broken(Mistake)
+type Loaded = usable(Contents) | broken(Mistake)
 
 // The text is kept as it was written, with its comments and mistakes, for the next edit.
 pub type Session {
   pub readonly text: Text,
   loaded: Loaded,
   pub readonly has_complained: Bool = false,
+  pub readonly has_undecided_answer: Bool = false,
 }
   // What's loaded is never out of date with the text.
   claim match @loaded {
-    :usable(tables) => table_text.parse(@text) returns parsed and identical(parsed, tables)
+    :usable(contents) => table_text.parse(@text) returns parsed and identical(parsed, contents)
     :broken(mistake) => table_text.parse(@text) fails found and found == mistake
   }
 
@@ -61,8 +63,11 @@ pub fn Session.run_line(edit self, line: Str) -> Next {
 
   // An access is answered from that text, and isn't answered at all while the text has a mistake.
   claim if commands.parse(line) returns :walk(access) {
-    if table_text.parse(old @text) returns tables {
-      io.printed() == as_lines(explain.walk(tables, access)) and not io.print_error called
+    if table_text.parse(old @text) returns contents {
+      not io.print_error called and match contents {
+        :tables(tables) => io.printed() == as_lines(explain.walk(tables, access))
+        :dump(memory) => io.printed() == as_lines(explain.dump_walk(memory, access).lines)
+      }
     } else {
       io.printed() == [] and io.print_error called and @has_complained
     }
@@ -90,7 +95,12 @@ pub fn Session.run_line(edit self, line: Str) -> Next {
 
 fn Session.walk(edit self, access: Access) {
   match @loaded {
-    :usable(tables) => print_lines(explain.walk(tables, access))
+    :usable(:tables(tables)) => print_lines(explain.walk(tables, access))
+    :usable(:dump(memory)) => {
+      answer = explain.dump_walk(memory, access)
+      print_lines(answer.lines)
+      if not answer.is_decided { @has_undecided_answer = true }
+    }
     :broken(mistake) => @point_out(mistake)
   }
 }
@@ -153,15 +163,25 @@ fn Session.replace_text(edit self, text: Str) {
   @text = text
   @loaded = load(text)
   match @loaded {
-    :usable(tables) => print_loaded(tables)
+    :usable(contents) => print_loaded(contents)
     :broken(mistake) => @point_out(mistake)
   }
 }
 
-fn print_loaded(tables: Tables) {
-  directory_size = tables.directory.size.with_noun("directory entry", "directory entries")
-  table_count = tables.by_frame.size.with_noun("page table", "page tables")
-  Console.print("Loaded {directory_size} and {table_count}, for this run only.")
+fn print_loaded(contents: Contents) {
+  match contents {
+    :tables(tables) => {
+      directory_size = tables.directory.size.with_noun("directory entry", "directory entries")
+      table_count = tables.by_frame.size.with_noun("page table", "page tables")
+      Console.print("Loaded {directory_size} and {table_count}, for this run only.")
+    }
+    :dump(memory) => {
+      entry_count = memory.entry_count().with_noun("entry", "entries")
+      frame_count = memory.frame_count().with_noun("frame")
+      directory = hex.address(memory.directory_frame << 12)
+      Console.print("Loaded {entry_count} in {frame_count}, with the directory at {directory}.")
+    }
+  }
 }
 
 fn how_it_ended(status: exec.ExitStatus) -> Text {

@@ -7,6 +7,7 @@ spec fn meaning(line: Str) -> Line? {
   if line.trim().has('\r') { return none }
   match line.bytes.cut('#').0.map(byte => byte.lower_ascii()).word_list() {
     [] => :blank
+    ["cr3", value] if hex.is_number_up_to(value, 0xffff_ffff) => :cr3(hex.value_of(value) / 4096)
     ["directory"] => :heading(:directory)
     ["table", frame] if hex.is_number_up_to(frame, 0xf_ffff) =>
       :heading(:page_table(hex.value_of(frame)))
@@ -32,18 +33,34 @@ spec fn entry_meaning(bits: [u8], frame: [u8]) -> Entry? {
   }
 }
 
+spec fn are_blank(lines: [Str]) -> Bool {
+  every line in lines { meaning(line) == Line.blank }
+}
+
+spec fn written_cr3(lines: [Str]) -> Frame? {
+  last = try lines.last()
+  if meaning(last) is some(:cr3(frame)) { frame } else { written_cr3(lines[..lines.size - 1]) }
+}
+
+// With cr3, "directory" is the heading for its frame.
+spec fn section_of(heading: Section, cr3_frame: Frame?) -> Section {
+  if heading == :directory and cr3_frame is some(frame) { :page_table(frame) } else { heading }
+}
+
+spec fn begun_by(line: Line?, cr3_frame: Frame?) -> Section? {
+  if line is some(:heading(heading)) { section_of(heading, cr3_frame) } else { none }
+}
+
 spec fn last_heading(lines: [Str]) -> Section? {
   last = try lines.last()
-  if meaning(last) is some(:heading(section)) {
-    section
-  } else {
-    last_heading(lines[..lines.size - 1])
-  }
+  above = lines[..lines.size - 1]
+  begun_by(meaning(last), written_cr3(above)) else last_heading(above)
 }
 
 spec fn has_heading(lines: [Str], section: Section) -> Bool {
   last = lines.last() else return false
-  meaning(last) == Line.heading(section) or has_heading(lines[..lines.size - 1], section)
+  above = lines[..lines.size - 1]
+  begun_by(meaning(last), written_cr3(above)) == section or has_heading(above, section)
 }
 
 spec fn written_entry(lines: [Str], section: Section, index: Index) -> Entry? {
@@ -60,7 +77,8 @@ spec fn is_mistake(line: Str, above: [Str]) -> Bool {
   said = meaning(line) else return true
   match said {
     :blank => false
-    :heading(section) => has_heading(above, section)
+    :cr3(_) => not are_blank(above)
+    :heading(heading) => has_heading(above, section_of(heading, written_cr3(above)))
     :entry(index, _) => match last_heading(above) {
       some(section) => written_entry(above, section, index) is not none
       none => true
@@ -84,16 +102,33 @@ spec fn entry_in(
   }
 }
 
+spec fn Contents.cr3_frame(self) -> Frame? {
+  if self is :dump(memory) { memory.directory_frame } else { none }
+}
+
+spec fn Contents.has_table(self, frame: Frame) -> Bool {
+  match self {
+    :tables(tables) => tables.by_frame.has(frame)
+    :dump(memory) => memory.by_heading.has(frame)
+  }
+}
+
+spec fn Contents.entry(self, section: Section, index: Index) -> Entry? {
+  match self {
+    :tables(tables) => entry_in(tables.directory, tables.by_frame, section, index)
+    :dump(memory) => entry_in(Map(), memory.by_heading, section, index)
+  }
+}
+
 // No entry that's been written is dropped, replaced by a later line or moved to another table.
 pub proof fn keeps_every_entry(text: Str, at: Int) {
   spec lines = text.trim_prefix("\u{feff}").lines()
 
   require 0 <= at < lines.size
 
-  claim if parse(text) returns tables {
+  claim if parse(text) returns contents {
     if meaning(lines[at]) is some(:entry(index, entry)) {
-      last_heading(lines[..at]) is some(section)
-        and entry_in(tables.directory, tables.by_frame, section, index) == entry
+      last_heading(lines[..at]) is some(section) and contents.entry(section, index) == entry
     }
   }
 

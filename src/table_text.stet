@@ -1,6 +1,7 @@
 // Reads a page table from the text that its user writes. sample_table.txt shows the format.
 part table_format
 
+import ./dump { Dump, Word }
 import ./hex
 import ./paging { Entries, Entry, Frame, Index, Tables }
 
@@ -16,6 +17,9 @@ pub table Problem  | message: Str {
   second_directory | "the directory is already written above"
   second_table     | "a table with this frame is already written above"
   second_entry     | "an entry with this index is already written above"
+  bad_cr3          | "cr3 needs one value, from 0x00000000 to 0xffffffff, with its 0x"
+  late_cr3         | "cr3 has to come just once, before anything but comments and blank lines"
+  second_heading   | "CR3's frame, which is the directory, already has a heading above"
 }
 
 pub data Mistake { line_number: Int, problem: Problem }
@@ -24,11 +28,15 @@ Mistake is Shown {
   fn text(self) -> Text { "line {@line_number}: {@problem.message}" }
 }
 
+// A text that has a cr3 line is a dump.
+pub type Contents = tables(Tables) | dump(Dump)
+
+// With cr3, the directory is a frame like any other, and its section is that frame's page table.
 type Section = directory | page_table(Frame)
-type Line = blank | heading(Section) | entry(Index, Entry)
+type Line = blank | cr3(Frame) | heading(Section) | entry(Index, Entry)
 
 // Fails with the first Mistake in the text.
-pub fn parse(text: Str) -> Tables {
+pub fn parse(text: Str) -> Contents {
   spec lines = text.trim_prefix("\u{feff}").lines()
 
   claim never panics
@@ -39,23 +47,26 @@ pub fn parse(text: Str) -> Tables {
       and is_mistake(lines[mistake.line_number - 1], lines[..mistake.line_number - 1])
   }
 
+  claim if succeeds { result.cr3_frame() == written_cr3(lines) }
+
   // The tables have just the entries and the page tables that are written.
   claim if succeeds {
     every section: Section, index: Index {
-      entry_in(result.directory, result.by_frame, section, index)
-        == written_entry(lines, section, index)
+      result.entry(section, index) == written_entry(lines, section, index)
     }
   }
 
   claim if succeeds {
     every frame: Frame {
-      result.by_frame.has(frame) == has_heading(lines, :page_table(frame))
+      result.has_table(frame) == has_heading(lines, :page_table(frame))
     }
   }
 
   var builder = Builder {}
   for at, line in text.trim_prefix("\u{feff}").lines() {
     invariant has_no_mistake(lines[..at])
+    invariant builder.is_at_start() == are_blank(lines[..at])
+    invariant builder.cr3_frame == written_cr3(lines[..at])
     invariant builder.section == last_heading(lines[..at])
     invariant every section: Section { builder.has(section) == has_heading(lines[..at], section) }
     invariant every section: Section, index: Index {
@@ -65,7 +76,11 @@ pub fn parse(text: Str) -> Tables {
     builder.add(parse_line(line)) catch problem { fail Mistake { line_number: at + 1, problem } }
   }
 
-  Tables { directory: builder.directory, by_frame: builder.by_frame }
+  match builder.cr3_frame {
+    some(frame) =>
+      :dump(Dump { directory_frame: frame, by_heading: builder.by_frame, by_row: Map() })
+    none => :tables(Tables { directory: builder.directory, by_frame: builder.by_frame })
+  }
 }
 
 fn parse_line(line: Str) -> Line {
@@ -79,6 +94,8 @@ fn parse_line(line: Str) -> Line {
   lower = content.lower_ascii()
   match lower.words().list() {
     [] => :blank
+    ["cr3", value] => :cr3(parse_word(value, :bad_cr3) >> 12)
+    ["cr3", ..] => fail Problem.bad_cr3
     ["directory"] => :heading(:directory)
     ["table", frame] => :heading(:page_table(parse_frame(frame)))
     [index, bits, frame] => :entry(parse_index(index), parse_entry(bits, frame))
@@ -109,14 +126,21 @@ fn parse_frame(word: Str) -> Frame {
   Frame.of(hex.parse(word) else fail Problem.bad_frame) else fail Problem.bad_frame
 }
 
+fn parse_word(word: Str, problem: Problem) -> Word {
+  Word.of(hex.parse(word) else fail problem) else fail problem
+}
+
 // What's been read so far, and the section that the next entry belongs to.
 type Builder {
+  cr3_frame: Frame? = none,
   directory: Entries = Map(),
   has_directory: Bool = false,
   by_frame: Map<Frame, Entries> = Map(),
   section: Section? = none,
 }
   claim if @section is some(:page_table(frame)) { @by_frame.has(frame) }
+
+fn Builder.is_at_start(self) -> Bool { @cr3_frame is none and @section is none }
 
 spec fn Builder.has(self, section: Section) -> Bool {
   match section {
@@ -132,17 +156,22 @@ spec fn Builder.entry(self, section: Section, index: Index) -> Entry? {
 fn Builder.add(edit self, line: Line) {
   claim succeeds == match line {
     :blank => true
-    :heading(section) => not (old self).has(section)
+    :cr3(_) => (old self).is_at_start()
+    :heading(heading) => not (old self).has(section_of(heading, old @cr3_frame))
     :entry(index, _) => old @section is some(section) and (old self).entry(section, index) is none
   }
 
   claim if succeeds {
-    @section == if line is :heading(section) { some(section) } else { old @section }
+    @cr3_frame == if line is :cr3(frame) { some(frame) } else { old @cr3_frame }
+  }
+
+  claim if succeeds {
+    @section == (begun_by(line, old @cr3_frame) else old @section)
   }
 
   claim if succeeds {
     every section: Section {
-      @has(section) == ((old self).has(section) or line == :heading(section))
+      @has(section) == ((old self).has(section) or begun_by(line, old @cr3_frame) == section)
     }
   }
 
@@ -159,6 +188,11 @@ fn Builder.add(edit self, line: Line) {
 
   match line {
     :blank => {}
+    :cr3(frame) => {
+      if not @is_at_start() { fail Problem.late_cr3 }
+      @cr3_frame = frame
+    }
+    :heading(:directory) if @cr3_frame is some(frame) => @begin(:page_table(frame))
     :heading(section) => @begin(section)
     :entry(index, entry) => match @section else fail Problem.outside_section {
       :directory => add_entry(edit @directory, index, entry)
@@ -174,7 +208,10 @@ fn Builder.begin(edit self, section: Section) {
       @has_directory = true
     }
     :page_table(frame) => {
-      if @by_frame.has(frame) { fail Problem.second_table }
+      if @by_frame.has(frame) {
+        fail if @cr3_frame == frame { Problem.second_heading } else { Problem.second_table }
+      }
+
       @by_frame[frame] = Map()
     }
   }

@@ -1,5 +1,10 @@
+fn tables_of(text: Str) -> Tables {
+  :tables(tables) = parse(text) else panic("the text was read as a dump")
+  tables
+}
+
 test "each bit and the frame are read from their own place" {
-  tables = parse("directory\n0x1 P-- 0xa\n0x2 -W- 0xb\ntable 0xfffff\n0x3ff --U 0xc")
+  tables = tables_of("directory\n0x1 P-- 0xa\n0x2 -W- 0xb\ntable 0xfffff\n0x3ff --U 0xc")
   clear = Entry { is_present: false, is_writable: false, is_user: false, frame: 0 }
   expect tables.directory.get(1) == Entry { ..clear, is_present: true, frame: 0xa }
   expect tables.directory.get(2) == Entry { ..clear, is_writable: true, frame: 0xb }
@@ -12,10 +17,11 @@ test "case, spacing, comments, line endings and the order of sections don't matt
 }
 
 test "a text with no entries maps nothing" {
-  expect parse(each("", "# nothing", "directory")) == Tables { directory: Map(), by_frame: Map() }
+  expect tables_of(each("", "# nothing", "directory"))
+    == Tables { directory: Map(), by_frame: Map() }
 }
 
-test "the sample has no mistakes" { expect parse(sample).by_frame.size == 4 }
+test "the sample has no mistakes" { expect tables_of(sample).by_frame.size == 4 }
 
 fn expect_mistake(text: Str, line_number: Int, problem: Problem) {
   _ = parse(text) catch mistake {
@@ -52,6 +58,29 @@ test "nothing is silently replaced by a later line" {
   expect_mistake("{each("directory", "table 0x1")}\n0x1 PWU 0x1\n0x01 --- 0x2", 3, :second_entry)
 }
 
+fn dump_of(text: Str) -> Dump {
+  :dump(memory) = parse(text) else panic("the text wasn't read as a dump")
+  memory
+}
+
+test "cr3 gives the directory's frame, whose heading can be written either way" {
+  memory = dump_of("# mine\n\nCR3 0xfffff018\n{each("directory", "table 0xfffff")}\n0x1 P-U 0xa")
+  expect memory.directory_frame == 0xfffff and memory.by_heading.keys() == [0xfffff]
+  expect memory.by_heading[0xfffff].get(1)
+    == Entry { is_present: true, is_writable: false, is_user: true, frame: 0xa }
+}
+
+test "cr3 comes once, first, with one 32-bit value" {
+  expect_mistake(each("cr3", "cr3 100000", "cr3 0x100000000", "cr3 0x1 0x2"), 1, :bad_cr3)
+  expect_mistake("{each("cr3 0x0", "directory", "table 0x1")}\n\ncr3 0x0", 3, :late_cr3)
+}
+
+test "with cr3, no frame has two headings" {
+  (first, second) = (each("directory", "table 0x1"), each("directory", "table 0x1"))
+  expect_mistake("cr3 0x1000\n{first}\n{second}", 3, :second_heading)
+  expect_mistake("cr3 0x1000\ntable 0x2\ntable 0x2", 3, :second_table)
+}
+
 fn written(entries: Entries) -> Text {
   var text = ""
   for index, entry in entries {
@@ -67,7 +96,7 @@ fn written(entries: Entries) -> Text {
 test "any table reads back as it was written" (tables: Tables) {
   var text = "directory\n{written(tables.directory)}"
   for frame, entries in tables.by_frame { text.add("table 0x{frame.hex(1)}\n{written(entries)}") }
-  expect parse(text) == tables
+  expect tables_of(text) == tables
 }
 
 // A second reader, written from README.md and NOTES.md, which shares no code with the real one.
@@ -141,7 +170,7 @@ fn plain_reading(text: Str) -> Reading {
 }
 
 fn real_reading(text: Str) -> Reading {
-  :read(parse(text) catch mistake { return :refused(mistake.line_number) })
+  :read(tables_of(text) catch mistake { return :refused(mistake.line_number) })
 }
 
 fn expect_same_reading(bytes: [u8]) {
