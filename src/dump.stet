@@ -2,14 +2,11 @@
 import ./paging { Access, Address, Entries, Entry, Frame, Index }
 
 pub type Word = Int where 0 <= it <= 0xffff_ffff
+pub type Rows = Map<Frame, Map<Index, Word>>
 pub type LargeOffset = Int where 0 <= it <= 0x3f_ffff
 
 // A frame with a heading is known in full. Of any other, only the words that rows give are known.
-pub data Dump {
-  directory_frame: Frame,
-  by_heading: Map<Frame, Entries>,
-  by_row: Map<Frame, Map<Index, Word>>,
-}
+pub data Dump { directory_frame: Frame, by_heading: Map<Frame, Entries>, by_row: Rows }
 
 // One word that a walk needed, which is none if it's unknown.
 pub data Reading { frame: Frame, index: Index, word: Word? }

@@ -5,8 +5,10 @@ part of table_text
 // Returns what a line says by itself, or none if it isn't written correctly.
 spec fn meaning(line: Str) -> Line? {
   if line.trim().has('\r') { return none }
-  match line.bytes.cut('#').0.map(byte => byte.lower_ascii()).word_list() {
+  words = line.bytes.cut('#').0.map(byte => byte.lower_ascii()).word_list()
+  match words {
     [] => :blank
+    [first, ..] if first.last() == ':' => :row(try row_meaning(first[..first.size - 1], words[1..]))
     ["cr3", value] if hex.is_number_up_to(value, 0xffff_ffff) => :cr3(hex.value_of(value) / 4096)
     ["directory"] => :heading(:directory)
     ["table", frame] if hex.is_number_up_to(frame, 0xf_ffff) =>
@@ -19,6 +21,24 @@ spec fn meaning(line: Str) -> Line? {
     }
     else => none
   }
+}
+
+spec fn row_meaning(address: [u8], words: [[u8]]) -> Row? {
+  with_0x = if address.starts_with("0x") { address } else { "0x".bytes + address }
+  if not hex.is_number_up_to(with_0x, 0xffff_ffff) { return none }
+  start = hex.value_of(with_0x)
+  if start % 4 != 0 or words.is_empty() or start + 4 * words.size - 1 > 0xffff_ffff { return none }
+  if not every word in words { hex.is_number_up_to(word, 0xffff_ffff) } { return none }
+  Row { start, words: words.map(word => hex.value_of(word)) }
+}
+
+// Returns the word that has the byte at this address.
+spec fn Row.word_at(self, address: Int) -> Word? {
+  if address >= @start { @words.get((address - @start) / 4) } else { none }
+}
+
+spec fn Row.reaches(self, frame: Frame) -> Bool {
+  @start / 4096 <= frame <= (@start + 4 * @words.size - 1) / 4096
 }
 
 spec fn entry_meaning(bits: [u8], frame: [u8]) -> Entry? {
@@ -73,12 +93,32 @@ spec fn written_entry(lines: [Str], section: Section, index: Index) -> Entry? {
   written_entry(above, section, index)
 }
 
+spec fn written_word(lines: [Str], address: Address) -> Word? {
+  last = try lines.last()
+  if meaning(last) is some(:row(row)) and row.word_at(address) is some(word) { return word }
+  written_word(lines[..lines.size - 1], address)
+}
+
+spec fn has_row_in(lines: [Str], frame: Frame) -> Bool {
+  last = lines.last() else return false
+  meaning(last) is some(:row(row)) and row.reaches(frame)
+    or has_row_in(lines[..lines.size - 1], frame)
+}
+
 spec fn is_mistake(line: Str, above: [Str]) -> Bool {
   said = meaning(line) else return true
   match said {
     :blank => false
     :cr3(_) => not are_blank(above)
-    :heading(heading) => has_heading(above, section_of(heading, written_cr3(above)))
+    :heading(heading) => {
+      section = section_of(heading, written_cr3(above))
+      has_heading(above, section) or section is :page_table(frame) and has_row_in(above, frame)
+    }
+    :row(row) => written_cr3(above) is none or any address: Address {
+      row.word_at(address) is not none
+        and (written_word(above, address) is not none
+          or has_heading(above, :page_table(address / 4096)))
+    }
     :entry(index, _) => match last_heading(above) {
       some(section) => written_entry(above, section, index) is not none
       none => true
@@ -100,6 +140,10 @@ spec fn entry_in(
     :directory => directory.get(index)
     :page_table(frame) => (try by_frame.get(frame)).get(index)
   }
+}
+
+spec fn word_in(by_row: Rows, address: Address) -> Word? {
+  (try by_row.get(address / 4096)).get(address % 4096 / 4)
 }
 
 spec fn Contents.cr3_frame(self) -> Frame? {

@@ -1,25 +1,35 @@
 // Reads a page table from the text that its user writes. sample_table.txt shows the format.
 part table_format
 
-import ./dump { Dump, Word }
+import ./dump { Dump, Rows, Word }
 import ./hex
-import ./paging { Entries, Entry, Frame, Index, Tables }
+import ./paging { Address, Entries, Entry, Frame, Index, Tables }
 
 pub const sample: Str = embed "sample_table.txt"
 
-pub table Problem  | message: Str {
-  unknown_line     | "expected \"directory\", \"table FRAME\" or an entry, such as \"0x020 PWU 0x00101\""
-  inner_return     | "a carriage return is inside this line; end each line with LF or CR LF"
-  outside_section  | "an entry has to come after a \"directory\" or \"table FRAME\" line"
-  bad_index        | "an index has to be from 0x000 to 0x3ff, with its 0x"
-  bad_bits         | "the bits have to be P, W and U in that order, with - for one that's clear, as in P-U"
-  bad_frame        | "a frame has to be from 0x00000 to 0xfffff, with its 0x"
-  second_directory | "the directory is already written above"
-  second_table     | "a table with this frame is already written above"
-  second_entry     | "an entry with this index is already written above"
-  bad_cr3          | "cr3 needs one value, from 0x00000000 to 0xffffffff, with its 0x"
-  late_cr3         | "cr3 has to come just once, before anything but comments and blank lines"
-  second_heading   | "CR3's frame, which is the directory, already has a heading above"
+pub table Problem   | message: Str {
+  unknown_line      | "expected \"directory\", \"table FRAME\" or an entry, such as \"0x020 PWU 0x00101\""
+  inner_return      | "a carriage return is inside this line; end each line with LF or CR LF"
+  outside_section   | "an entry has to come after a \"directory\" or \"table FRAME\" line"
+  bad_index         | "an index has to be from 0x000 to 0x3ff, with its 0x"
+  bad_bits          | "the bits have to be P, W and U in that order, with - for one that's clear, as in P-U"
+  bad_frame         | "a frame has to be from 0x00000 to 0xfffff, with its 0x"
+  second_directory  | "the directory is already written above"
+  second_table      | "a table with this frame is already written above"
+  second_entry      | "an entry with this index is already written above"
+  bad_cr3           | "cr3 needs one value, from 0x00000000 to 0xffffffff, with its 0x"
+  late_cr3          | "cr3 has to come just once, before anything but comments and blank lines"
+  second_heading    | "CR3's frame, which is the directory, already has a heading above"
+  unknown_in_dump   | "expected a heading, an entry, or a row such as \"0x100080: 0x00101067\", with a space after its colon"
+  row_without_cr3   | "a row needs a \"cr3 VALUE\" line at the top of the text, such as \"cr3 0x00100000\""
+  bad_row_address   | "a row's address has to be hexadecimal, from 0x00000000 to 0xffffffff"
+  unaligned_row     | "a row's address has to be a multiple of 4"
+  empty_row         | "a row needs at least one word after its address"
+  bad_word          | "a word has to be from 0x00000000 to 0xffffffff, with its 0x"
+  row_past_end      | "this row runs past address 0xffffffff"
+  second_word       | "a word of this row is already given above"
+  row_after_heading | "a word of this row is in a frame that already has a heading above"
+  heading_after_row | "a row above already gives a word in this heading's frame"
 }
 
 pub data Mistake { line_number: Int, problem: Problem }
@@ -33,7 +43,10 @@ pub type Contents = tables(Tables) | dump(Dump)
 
 // With cr3, the directory is a frame like any other, and its section is that frame's page table.
 type Section = directory | page_table(Frame)
-type Line = blank | cr3(Frame) | heading(Section) | entry(Index, Entry)
+type Line = blank | cr3(Frame) | heading(Section) | entry(Index, Entry) | row(Row)
+
+// Words that lie 4 bytes apart.
+type Row { start: Address, words: List<Word> } where start + 4 * words.size <= 0x1_0000_0000
 
 // Fails with the first Mistake in the text.
 pub fn parse(text: Str) -> Contents {
@@ -73,17 +86,21 @@ pub fn parse(text: Str) -> Contents {
       builder.entry(section, index) == written_entry(lines[..at], section, index)
     }
 
-    builder.add(parse_line(line)) catch problem { fail Mistake { line_number: at + 1, problem } }
+    builder.add(parse_line(line, has_cr3: builder.cr3_frame is not none)) catch problem {
+      fail Mistake { line_number: at + 1, problem }
+    }
   }
 
   match builder.cr3_frame {
     some(frame) =>
-      :dump(Dump { directory_frame: frame, by_heading: builder.by_frame, by_row: Map() })
+      :dump(Dump { directory_frame: frame, by_heading: builder.by_frame, by_row: builder.by_row })
     none => :tables(Tables { directory: builder.directory, by_frame: builder.by_frame })
   }
 }
 
-fn parse_line(line: Str) -> Line {
+// has_cr3 only chooses the reason for a mistake. Without cr3, a line that isn't a correct row is
+// taken for a faulty heading or entry.
+fn parse_line(line: Str, has_cr3: Bool) -> Line {
   claim succeeds == (meaning(line) is not none)
   claim if succeeds { meaning(line) == result }
 
@@ -92,15 +109,33 @@ fn parse_line(line: Str) -> Line {
 
   (content, _comment) = line.cut('#')
   lower = content.lower_ascii()
-  match lower.words().list() {
+  words = lower.words().list()
+  match words {
     [] => :blank
+    [first, ..]
+      if first.strip_suffix(":") is some(address) and (has_cr3 or is_row(address, words[1..])) =>
+        :row(parse_row(address, words[1..]))
     ["cr3", value] => :cr3(parse_word(value, :bad_cr3) >> 12)
     ["cr3", ..] => fail Problem.bad_cr3
     ["directory"] => :heading(:directory)
     ["table", frame] => :heading(:page_table(parse_frame(frame)))
     [index, bits, frame] => :entry(parse_index(index), parse_entry(bits, frame))
-    else => fail Problem.unknown_line
+    else => fail if has_cr3 { Problem.unknown_in_dump } else { Problem.unknown_line }
   }
+}
+
+fn is_row(address: Str, words: [Str]) -> Bool {
+  _ = parse_row(address, words) catch _ { return false }
+  true
+}
+
+fn parse_row(address: Str, words: [Str]) -> Row {
+  number = address.trim_prefix("0x").parse_digits(16) else fail Problem.bad_row_address
+  start = Address.of(number) else fail Problem.bad_row_address
+  if start % 4 != 0 { fail Problem.unaligned_row }
+  if words.is_empty() { fail Problem.empty_row }
+  if start + 4 * words.size > 0x1_0000_0000 { fail Problem.row_past_end }
+  Row { start, words: words.map(word => parse_word(word, :bad_word)) }
 }
 
 fn parse_entry(bits: Str, frame: Str) -> Entry {
@@ -136,6 +171,7 @@ type Builder {
   directory: Entries = Map(),
   has_directory: Bool = false,
   by_frame: Map<Frame, Entries> = Map(),
+  by_row: Rows = Map(),
   section: Section? = none,
 }
   claim if @section is some(:page_table(frame)) { @by_frame.has(frame) }
@@ -149,6 +185,18 @@ spec fn Builder.has(self, section: Section) -> Bool {
   }
 }
 
+spec fn Builder.is_taken(self, section: Section) -> Bool {
+  @has(section) or section is :page_table(frame) and @by_row.has(frame)
+}
+
+spec fn has_room_for(by_frame: Map<Frame, Entries>, by_row: Rows, row: Row) -> Bool {
+  every address: Address {
+    if row.word_at(address) is not none {
+      not by_frame.has(address / 4096) and word_in(by_row, address) is none
+    }
+  }
+}
+
 spec fn Builder.entry(self, section: Section, index: Index) -> Entry? {
   entry_in(@directory, @by_frame, section, index)
 }
@@ -157,7 +205,8 @@ fn Builder.add(edit self, line: Line) {
   claim succeeds == match line {
     :blank => true
     :cr3(_) => (old self).is_at_start()
-    :heading(heading) => not (old self).has(section_of(heading, old @cr3_frame))
+    :heading(heading) => not (old self).is_taken(section_of(heading, old @cr3_frame))
+    :row(row) => old @cr3_frame is not none and has_room_for(old @by_frame, old @by_row, row)
     :entry(index, _) => old @section is some(section) and (old self).entry(section, index) is none
   }
 
@@ -198,6 +247,10 @@ fn Builder.add(edit self, line: Line) {
       :directory => add_entry(edit @directory, index, entry)
       :page_table(frame) => add_entry(edit @by_frame.get_or_insert(frame, Map()), index, entry)
     }
+    :row(row) => {
+      if @cr3_frame is none { fail Problem.row_without_cr3 }
+      add_row(edit @by_row, @by_frame, row)
+    }
   }
 }
 
@@ -212,6 +265,7 @@ fn Builder.begin(edit self, section: Section) {
         fail if @cr3_frame == frame { Problem.second_heading } else { Problem.second_table }
       }
 
+      if @by_row.has(frame) { fail Problem.heading_after_row }
       @by_frame[frame] = Map()
     }
   }
@@ -222,4 +276,15 @@ fn Builder.begin(edit self, section: Section) {
 fn add_entry(edit entries: Entries, index: Index, entry: Entry) {
   if entries.has(index) { fail Problem.second_entry }
   entries[index] = entry
+}
+
+fn add_row(edit by_row: Rows, by_frame: Map<Frame, Entries>, row: Row) {
+  for at, word in row.words {
+    address = row.start + 4 * at
+    (frame, index) = (address / 4096, address % 4096 / 4)
+    if by_frame.has(frame) { fail Problem.row_after_heading }
+    edit words = by_row.get_or_insert(frame, Map())
+    if words.has(index) { fail Problem.second_word }
+    words[index] = word
+  }
 }

@@ -81,6 +81,48 @@ test "with cr3, no frame has two headings" {
   expect_mistake("cr3 0x1000\ntable 0x2\ntable 0x2", 3, :second_table)
 }
 
+test "a row's words lie 4 bytes apart, and may run into the next frame" {
+  address = each("0x100ff8", "100FF8", "0X0100ff8", "0000000000100ff8")
+  rows = dump_of("cr3 0x0\n{address}: 0x1\t0xFFFFFFFF 0x0 # c\r\nfffffffc: 0x4").by_row
+  expect rows == Map.of_pairs([
+    (0x100, Map.of_pairs([(0x3fe, 1), (0x3ff, 0xffff_ffff)])),
+    (0x101, Map.of_pairs([(0, 0)])),
+    (0xfffff, Map.of_pairs([(0x3ff, 4)])),
+  ])
+}
+
+test "a row doesn't end the section above it" {
+  expect parse("cr3 0x0\ntable 0x1\n0x2000: 0x1\n0x0 PWU 0x1")
+    == parse("cr3 0x0\n0x2000: 0x1\ntable 0x1\n0x0 PWU 0x1")
+  expect_mistake("cr3 0x0\n0x2000: 0x1\n0x0 PWU 0x1", 3, :outside_section)
+}
+
+test "a row's address is one aligned 32-bit number, and is followed by a space" {
+  address = each("", "0x", "0x0x0", "-4", "g0", "0:", "100000000", "10000000000000000")
+  expect_mistake("cr3 0x0\n{address}: 0x1", 2, :bad_row_address)
+  expect_mistake("cr3 0x0\n{each("0x0:0x1", "0x0 0x1")}", 2, :unknown_in_dump)
+}
+
+test "a row can't run into a word or a heading's frame that's already given" {
+  expect_mistake("cr3 0x0\n0x2000: 0x1\n0x1ffc: 0x1 0x1", 3, :second_word)
+  expect_mistake(
+    "cr3 0x2000\n{each("directory", "table 0x2")}\n0x1ffc: 0x1 0x1",
+    3,
+    :row_after_heading,
+  )
+  expect_mistake(
+    "cr3 0x2000\n0x1ffc: 0x1 0x1\n{each("directory", "table 0x2")}",
+    3,
+    :heading_after_row,
+  )
+}
+
+test "without cr3, a row asks for it, and other lines with a colon are mistakes as before" {
+  expect_mistake("directory\n{each("0x0: 0x1", "0: 0x1 0x2")}\ncr3 0x0", 2, :row_without_cr3)
+  expect_mistake("directory:", 1, :unknown_line)
+  expect_mistake("directory\n0x020: PWU 0x1", 2, :bad_index)
+}
+
 fn written(entries: Entries) -> Text {
   var text = ""
   for index, entry in entries {
