@@ -466,3 +466,144 @@ test "at a terminal, can't tell doesn't set the exit code" with scenarios {
     expect tool.wait_for_exit(1s) == 0
   })
 }
+
+const pasted = """
+  cr3 0x00100018
+  0000000000100080: 0x00101067 0x00102025 0x00000000 0x00103007
+  0000000000100c00: 0x000001e3 0x004011e1 0x008020e3
+  0x100ffc: 0x00100063 0x55555067
+  0000000000101120: 0x12340025 0x12341067 0x123420a5 0x0005a3e0
+
+  """
+
+fn run_on(text: Str, input: Str) -> CommandResult {
+  write_file("guest", text)
+  run_command("guest", input: input)
+}
+
+// Returns what's printed for these lines, with the pasted dump as FILE.
+fn pasted_answer(input: Str, exit_code: u8 = 0) -> Text {
+  run = run_on(pasted, input)
+  expect run.exit_code == exit_code and run.stderr == ""
+  run.stdout.trim_suffix("\n")
+}
+
+test "a pasted dump is walked, with each word and where it lies" with scenarios {
+  with_tool(() => {
+    expect pasted_answer("w user 0x0804a123") == """
+      user write of 0x0804a123: directory index 0x020, table index 0x04a, offset 0x123
+        directory[0x020]      present, writable, user, table frame 0x00101 (0x00101067 at 0x00100080)
+        table 0x00101[0x04a]  present, read-only, user, page frame 0x12342 (0x123420a5 at 0x00101128)
+      page fault at 0x0804a123, page table level: write denied (W is clear), error code 0x7
+      """
+    expect pasted_answer("r user 0x0804a123").ends_with("\nphysical address 0x12342123")
+    expect pasted_answer("0x08000010").ends_with("\nphysical address 0x55555010")
+  })
+}
+
+test "a pasted entry that isn't present says only that" with scenarios {
+  with_tool(() => {
+    expect pasted_answer("r user 0x0804b000").ends_with("""
+
+        table 0x00101[0x04b]  not present (0x0005a3e0 at 0x0010112c)
+      page fault at 0x0804b000, page table level: not present (P is clear), error code 0x4
+      """)
+    expect pasted_answer("w 0x08800000").ends_with(
+      "\npage fault at 0x08800000, directory level: not present (P is clear), error code 0x2"
+    )
+  })
+}
+
+test "a word that wasn't pasted is named, and the lines after it are answered" with scenarios {
+  with_tool(() => {
+    expect pasted_answer("w user 0x08400000\n0x0804c000\n0x40000000\n", exit_code: 1) == """
+      user write of 0x08400000: directory index 0x021, table index 0x000, offset 0x000
+        directory[0x021]      present, read-only, user, table frame 0x00102 (0x00102025 at 0x00100084)
+        table 0x00102[0x000]  unknown
+      can't tell: the word at 0x00102000 isn't in the dump
+      kernel read of 0x0804c000: directory index 0x020, table index 0x04c, offset 0x000
+        directory[0x020]      present, writable, user, table frame 0x00101 (0x00101067 at 0x00100080)
+        table 0x00101[0x04c]  unknown
+      can't tell: the word at 0x00101130 isn't in the dump
+      kernel read of 0x40000000: directory index 0x100, table index 0x000, offset 0x000
+        directory[0x100]      unknown
+      can't tell: the word at 0x00100400 isn't in the dump
+      """
+  })
+}
+
+test "a pasted directory can map 4 MB pages" with scenarios {
+  with_tool(() => {
+    expect pasted_answer("w 0xc0100123\n0xc07fffff") == """
+      kernel write of 0xc0100123: directory index 0x300, offset 0x100123
+        directory[0x300]      present, writable, kernel only, 4 MB page frame 0x00000 (0x000001e3 at 0x00100c00)
+      physical address 0x00100123
+      kernel read of 0xc07fffff: directory index 0x301, offset 0x3fffff
+        directory[0x301]      present, read-only, kernel only, 4 MB page frame 0x00400 (0x004011e1 at 0x00100c04)
+      physical address 0x007fffff
+      """
+    expect pasted_answer("r user 0xc0100123").ends_with(
+      "\npage fault at 0xc0100123, directory level: user access denied (U is clear), error code 0x5"
+    )
+    expect pasted_answer("0xc0800000", exit_code: 1) == """
+      kernel read of 0xc0800000: directory index 0x302, offset 0x000000
+        directory[0x302]      present, writable, kernel only, 4 MB page frame 0x00800 (0x008020e3 at 0x00100c08)
+      can't tell: the 4 MB entry has some of bits 21 to 13 set
+      """
+  })
+}
+
+test "a pasted directory can map itself" with scenarios {
+  with_tool(() => {
+    expect pasted_answer("0xfffff080").ends_with("\nphysical address 0x00100080")
+    expect pasted_answer("w 0xffc20128").ends_with("\nphysical address 0x00101128")
+    expect pasted_answer("0xfff01123").ends_with("""
+
+        table 0x00100[0x301]  present, read-only, kernel only, page frame 0x00401 (0x004011e1 at 0x00100c04)
+      physical address 0x00401123
+      """)
+  })
+}
+
+test "an edit can add a heading beside the rows" with scenarios {
+  with_editor(() => {
+    fake_editor.plan(Visit { saves: pasted + "table 0x00103\n0x001 P-U 0x00777\n" })
+    expect pasted_answer("edit\nr user 0x08c01abc\nr user 0x08c02000\n") == """
+      Loaded 14 entries in 3 frames, with the directory at 0x00100000.
+      user read of 0x08c01abc: directory index 0x023, table index 0x001, offset 0xabc
+        directory[0x023]      present, writable, user, table frame 0x00103 (0x00103007 at 0x0010008c)
+        table 0x00103[0x001]  present, read-only, user, page frame 0x00777 (0x00777005 at 0x00103004)
+      physical address 0x00777abc
+      user read of 0x08c02000: directory index 0x023, table index 0x002, offset 0x000
+        directory[0x023]      present, writable, user, table frame 0x00103 (0x00103007 at 0x0010008c)
+        table 0x00103[0x002]  not present (0x00000000 at 0x00103008)
+      page fault at 0x08c02000, page table level: not present (P is clear), error code 0x4
+      """
+  })
+}
+
+test "a mistake in a pasted dump is pointed out, with a reason that fits it" with scenarios {
+  mistakes: List<(Str, table_text.Problem)> = [
+    ("0x101124: 0x12341067", :second_word),
+    ("directory", :heading_after_row),
+    ("table 0x00101", :heading_after_row),
+    ("0x102002: 0x1", :unaligned_row),
+    ("0xfffffffc: 0x1 0x2", :row_past_end),
+    ("0x102000: 12340025", :bad_word),
+    ("0x102000: 0x100000000", :bad_word),
+    ("0x102000:", :empty_row),
+    ("cr3 0x00100000", :late_cr3),
+  ]
+
+  with_tool(() => {
+    for (line, problem) in mistakes {
+      expect run_on(pasted + line, "0x0\n")
+        == CommandResult { exit_code: 2, stderr: "pagewalk: line 6: {problem.message}\n" }
+    }
+
+    expect run_on(pasted.trim_prefix("cr3 0x00100018\n"), "0x0\n") == CommandResult {
+      exit_code: 2,
+      stderr: "pagewalk: line 1: {table_text.Problem.row_without_cr3.message}\n",
+    }
+  })
+}
