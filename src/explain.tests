@@ -188,3 +188,144 @@ test "an unknown word is named, and neither kind of can't tell is decided" {
 
   expect not dumped_answer([(0x020, 0x2087)]).is_decided
 }
+
+// A model of the walk through a dump, written from the ticket. Memory is its words by address.
+
+fn is_set(word: Int, bit: Int) -> Bool { bit_range(word, bit, bit) == 1 }
+
+fn bits_of(word: Int) -> Bits {
+  Bits.all[4 * bit_range(word, 0, 0) + 2 * bit_range(word, 1, 1) + bit_range(word, 2, 2)]
+}
+
+fn expected_dump_answer(cr3: Int, memory: Map<Int, Int>, access: Access) -> List<Text> {
+  address = access.address
+  start = "{if access.is_user { "user" } else { "kernel" }} {if access.is_write { "write" } else { "read" }} "
+    + "of {spelled(address, 8)}: directory index {spelled(bit_range(address, 31, 22), 3)}, "
+  var lines: List<Text> = [
+    start + "table index {spelled(bit_range(address, 21, 12), 3)}, offset {spelled(address, 3)}",
+  ]
+
+  var levels = List<(Str, Str)>()
+  var frame = bit_range(cr3, 31, 12)
+  var offset = bit_range(address, 11, 0)
+  for is_directory in [true, false] {
+    index = if is_directory { bit_range(address, 31, 22) } else { bit_range(address, 21, 12) }
+    place = if is_directory {
+      "  directory[{spelled(index, 3)}]      "
+    } else {
+      "  table {spelled(frame, 5)}[{spelled(index, 3)}]  "
+    }
+
+    at = spelled(frame * 4096 + index * 4, 8)
+    word = memory.get(frame * 4096 + index * 4)
+      else return lines + [place + "unknown", "can't tell: the word at {at} isn't in the dump"]
+
+    levels.push((if is_directory { "directory" } else { "page table" }, bits_of(word).written))
+    origin = "({spelled(word, 8)} at {at})"
+    if not is_set(word, 0) {
+      lines.push(place + "not present {origin}")
+      break
+    }
+
+    if is_directory and is_set(word, 7) {
+      frame = bit_range(word, 31, 22) * 1024
+      offset = bit_range(address, 21, 0)
+      lines[0] = start + "offset {spelled(offset, 6)}"
+      lines.push(place + "{bits_of(word).words}, 4 MB page frame {spelled(frame, 5)} {origin}")
+      if bit_range(word, 21, 13) == 0 { break }
+      return lines + ["can't tell: the 4 MB entry has some of bits 21 to 13 set"]
+    }
+
+    frame = bit_range(word, 31, 12)
+    label = if is_directory { "table frame" } else { "page frame" }
+    lines.push(place + "{bits_of(word).words}, {label} {spelled(frame, 5)} {origin}")
+  }
+
+  fault = expected_fault(levels, access)
+    else return lines + ["physical address {spelled(frame * 4096 + offset, 8)}"]
+  var code = if fault.contains("denied") { 1 } else { 0 }
+  if access.is_write { code += 2 }
+  if access.is_user { code += 4 }
+  lines + ["page fault at {spelled(address, 8)}, {fault}, error code {spelled(code, 1)}"]
+}
+
+fn answer_from(text: Str, access: Access) -> Answer {
+  :dump(memory) = table_text.parse(text) else panic("the text has no cr3 line")
+  dump_walk(memory, access)
+}
+
+// Pastes these two words where the walk would look for them, and checks every line of the answer.
+fn check_dump_answer(cr3: Word, access: Access, upper: Word?, lower: Word?) {
+  var memory = Map<Int, Int>()
+  if upper is some(parent) {
+    if lower is some(word) {
+      memory[bit_range(parent, 31, 12) * 4096 + bit_range(access.address, 21, 12) * 4] = word
+    }
+
+    memory[bit_range(cr3, 31, 12) * 4096 + bit_range(access.address, 31, 22) * 4] = parent
+  }
+
+  rows = memory.map((address, word) => "{spelled(address, 8)}: {spelled(word, 8)}\n")
+  answer = answer_from("cr3 {spelled(cr3, 8)}\n{rows.join("")}", access)
+  expect answer.lines == expected_dump_answer(cr3, memory, access)
+  expect answer.is_decided == not answer.lines.any(line => line.starts_with("can't tell"))
+}
+
+test "every combination of pasted bits and access is explained as the ticket says" {
+  access = Access { address: 0x0804_a123, is_write: each(false, true), is_user: each(false, true) }
+  upper = each(0..8) + each(0x1000, 0x1080, 0xffc0_1080, 0x2080)
+  check_dump_answer(0x5000, access, upper, none)
+  for bits in 0..8 { check_dump_answer(0x5000, access, upper, 0x1234_5080 + bits) }
+}
+
+test "each bit of cr3, an address or a pasted word has just its own effect" {
+  bit = 1 << each(0..32)
+  access = Access { address: each(0, bit), is_write: true, is_user: true }
+  check_dump_answer(bit, access, none, none)
+  check_dump_answer(each(0x5000, bit), access, each(0x07, 0x87) ^ bit, 0x07 ^ bit)
+  check_dump_answer(0x5000, access, 0x07, 0x07 ^ bit)
+}
+
+test "any access through any pasted words is explained as the ticket says" (
+  cr3: Word,
+  access: Access,
+  upper: Word?,
+  lower: Word?,
+) {
+  check_dump_answer(cr3, access, upper, lower)
+}
+
+// There are few frames and indexes, so that the tables often lead to each other and to themselves.
+type Few = Int where 0 <= it <= 2
+
+test "a table gives the same answers under headings as dumped in full" (
+  listed: Map<(Few, Few), (Bits, Few)>,
+) {
+  var headings = "cr3 0x1000\n", rows = "cr3 0x1000\n0:"
+  for frame in 0..=2 {
+    headings.add(if frame == 1 { "directory\n" } else { "table 0x{frame}\n" })
+    for index in 0..=2 {
+      if listed.get((frame, index)) is some((bits, target)) {
+        headings.add("0x{index} {bits.written} 0x{target}\n")
+        flags = Int(bits.written.has('P'))
+          + 2 * Int(bits.written.has('W'))
+          + 4 * Int(bits.written.has('U'))
+        rows.add(" 0x{target}00{flags}")
+      } else {
+        rows.add(" 0x0")
+      }
+    }
+
+    rows.add(" 0x0".repeat(1021))
+  }
+
+  for place in 0..16 {
+    access = Access {
+      address: place / 4 * 0x40_0000 + place % 4 * 0x1000,
+      is_write: true,
+      is_user: true,
+    }
+
+    expect answer_from(headings, access) == answer_from(rows, access)
+  }
+}

@@ -143,7 +143,7 @@ test "any table reads back as it was written" (tables: Tables) {
 
 // A second reader, written from README.md and NOTES.md, which shares no code with the real one.
 
-type Reading = read(Tables) | refused(line_number: Int)
+type Reading = read(Contents) | refused(line_number: Int)
 
 fn plain_words(line: Str) -> List<Text> {
   var words: List<Text> = [""]
@@ -170,14 +170,36 @@ fn plain_number(word: Str, limit: Int) -> Int? {
   number
 }
 
+// Returns each word of a row with its address.
+fn plain_row(start: Str, words: [Text]) -> List<(Int, Int)>? {
+  if words.is_empty() { return none }
+  var address = try (plain_number(start, 0xffff_ffff) else plain_number("0x{start}", 0xffff_ffff))
+  var placed = List<(Int, Int)>()
+  for word in words {
+    if address % 4 != 0 or address > 0xffff_ffff { return none }
+    placed.push((address, try plain_number(word, 0xffff_ffff)))
+    address += 4
+  }
+
+  placed
+}
+
 // Returns none if any of the lines has a mistake.
-fn plain_tables(lines: [Str]) -> Tables? {
-  var sections = List<(Int?, Entries)>()  // The directory is the one without a frame.
-  for line in lines {
+fn plain_contents(lines: [Str]) -> Contents? {
+  var cr3_frame: Int? = none, placed = List<(Int, Int)>()
+  var sections = List<(Int?, Entries)>()  // Without cr3, the directory has no frame.
+  for at, line in lines {
     if line.split('\r').filter(piece => not piece.is_blank()).size > 1 { return none }
-    match plain_words(line) {
+    words = plain_words(line)
+    match words {
       [] => {}
-      ["directory"] => sections.push((none, Map()))
+      ["cr3", value] if lines[..at].all(above => plain_words(above).is_empty()) => {
+        cr3_frame = (try plain_number(value, 0xffff_ffff)) / 0x1000
+      }
+      [start, ..] if start.ends_with(":") and cr3_frame is not none => {
+        placed.append(try plain_row(start[..start.size - 1], words[1..]))
+      }
+      ["directory"] => sections.push((cr3_frame, Map()))
       ["table", frame] => sections.push((some(try plain_number(frame, 0xfffff)), Map()))
       [index_word, bits, frame] => {
         if bits is not "---" | "--u" | "-w-" | "-wu" | "p--" | "p-u" | "pw-" | "pwu" { return none }
@@ -200,19 +222,27 @@ fn plain_tables(lines: [Str]) -> Tables? {
     if name is some(frame) { tables.by_frame[frame] = entries } else { tables.directory = entries }
   }
 
-  tables
+  directory_frame = cr3_frame else return :tables(tables)
+  var memory = Dump { directory_frame, by_heading: tables.by_frame, by_row: Map() }
+  for (address, word) in placed {
+    frame = address >> 12
+    if placed.count(other => other.0 == address) > 1 or memory.by_heading.has(frame) { return none }
+    memory.by_row.get_or_insert(frame, Map())[(address >> 2) & 0x3ff] = word
+  }
+
+  :dump(memory)
 }
 
 fn plain_reading(text: Str) -> Reading {
   lines = text.trim_prefix("\u{feff}").split('\n').list()
-  if plain_tables(lines) is some(tables) { return :read(tables) }
+  if plain_contents(lines) is some(contents) { return :read(contents) }
   var count = 1
-  while plain_tables(lines[..count]) is not none { count += 1 }
+  while plain_contents(lines[..count]) is not none { count += 1 }
   :refused(count)
 }
 
 fn real_reading(text: Str) -> Reading {
-  :read(tables_of(text) catch mistake { return :refused(mistake.line_number) })
+  :read(parse(text) catch mistake { return :refused(mistake.line_number) })
 }
 
 fn expect_same_reading(bytes: [u8]) {
@@ -234,13 +264,17 @@ test "a damaged table is read just as it stands, or refused at its first mistake
 const small =
   "directory\n0x3ff P-U 0xfffff\n0x3fe -W- 0x1 # c\ntable 0x1\n0x3ff PWU 0x2\ntable 0x2\n"
 
+// Here it can also move a row onto another, into a heading's frame or past the end.
+const small_dump = "cr3 0xffff1000\ndirectory\n2ffc: 0x1 0xffffffff\n0x1 P-U 0x2\n0x3004: 0x0\nfffffff8: 0x1 0x2\ntable 0x4"
+
 test "no slip of one byte is guessed at" {
-  at = each(0..small.size)
-  (before, after) = (small.bytes[..at], small.bytes[at + 1..])
+  text: Str = each(small, small_dump)
+  at = each(0..text.size)
+  (before, after) = (text.bytes[..at], text.bytes[at + 1..])
   expect_same_reading(before + after)
   for byte in u8(0)..=u8(255) {
     expect_same_reading(concat([before, [byte], after]))
-    expect_same_reading(concat([before, [byte], small.bytes[at..]]))
+    expect_same_reading(concat([before, [byte], text.bytes[at..]]))
   }
 }
 
@@ -257,6 +291,28 @@ test "lines in any order are read just as they stand, or refused at the first mi
   ]
 
   start = "{choices[each(0..8)]}\n{choices[each(0..8)]}"
+  for third in choices {
+    for fourth in choices {
+      for fifth in choices { expect_same_reading("{start}\n{third}\n{fourth}\n{fifth}") }
+    }
+  }
+}
+
+test "so are headings and rows in any order, wherever cr3 comes" {
+  choices: List<Str> = [
+    "# comment",
+    "cr3 0x1000",
+    "directory",
+    "table 0x1",
+    "table 0x2",
+    "0x0 PWU 0x1",
+    "0x1ffc: 0x1",
+    "0x1ffc: 0x2 0x3",
+    "0x2000: 0x3 0x4",
+    "0x2004: 0x5",
+  ]
+
+  start = "{choices[each(0..10)]}\n{choices[each(0..10)]}"
   for third in choices {
     for fourth in choices {
       for fifth in choices { expect_same_reading("{start}\n{third}\n{fourth}\n{fifth}") }
