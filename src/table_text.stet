@@ -46,7 +46,8 @@ type Section = directory | page_table(Frame)
 type Line = blank | cr3(Frame) | heading(Section) | entry(Index, Entry) | row(Row)
 
 // Words that lie 4 bytes apart.
-type Row { start: Address, words: List<Word> } where start + 4 * words.size <= 0x1_0000_0000
+type Row { start: Address, words: List<Word> }
+  where start % 4 == 0 and words.size > 0 and start + 4 * words.size <= 0x1_0000_0000
 
 // Fails with the first Mistake in the text.
 pub fn parse(text: Str) -> Contents {
@@ -75,6 +76,13 @@ pub fn parse(text: Str) -> Contents {
     }
   }
 
+  // A dump has just the words that its rows give.
+  claim if succeeds and result is :dump(memory) {
+    (every address: Address {
+      word_in(memory.by_row, address) == written_word(lines, address)
+    }) and every frame: Frame { memory.by_row.has(frame) == has_row_in(lines, frame) }
+  }
+
   var builder = Builder {}
   for at, line in text.trim_prefix("\u{feff}").lines() {
     invariant has_no_mistake(lines[..at])
@@ -84,6 +92,11 @@ pub fn parse(text: Str) -> Contents {
     invariant every section: Section { builder.has(section) == has_heading(lines[..at], section) }
     invariant every section: Section, index: Index {
       builder.entry(section, index) == written_entry(lines[..at], section, index)
+    }
+
+    invariant every frame: Frame { builder.by_row.has(frame) == has_row_in(lines[..at], frame) }
+    invariant every address: Address {
+      word_in(builder.by_row, address) == written_word(lines[..at], address)
     }
 
     builder.add(parse_line(line, has_cr3: builder.cr3_frame is not none)) catch problem {
@@ -125,11 +138,17 @@ fn parse_line(line: Str, has_cr3: Bool) -> Line {
 }
 
 fn is_row(address: Str, words: [Str]) -> Bool {
+  proved require not address.has('X')
+
   _ = parse_row(address, words) catch _ { return false }
   true
 }
 
 fn parse_row(address: Str, words: [Str]) -> Row {
+  proved require not address.has('X')
+  claim succeeds == (row_meaning(address, words) is not none)
+  claim if succeeds { row_meaning(address, words) == result }
+
   number = address.trim_prefix("0x").parse_digits(16) else fail Problem.bad_row_address
   start = Address.of(number) else fail Problem.bad_row_address
   if start % 4 != 0 { fail Problem.unaligned_row }
@@ -175,6 +194,9 @@ type Builder {
   section: Section? = none,
 }
   claim if @section is some(:page_table(frame)) { @by_frame.has(frame) }
+  claim if @cr3_frame is not none or @section is none {
+    @section != Section.directory and @directory.is_empty()
+  }
 
 fn Builder.is_at_start(self) -> Bool { @cr3_frame is none and @section is none }
 
@@ -195,6 +217,15 @@ spec fn has_room_for(by_frame: Map<Frame, Entries>, by_row: Rows, row: Row) -> B
       not by_frame.has(address / 4096) and word_in(by_row, address) is none
     }
   }
+}
+
+spec fn has_gained(after: Rows, before: Rows, row: Row) -> Bool {
+  (every frame: Frame {
+    after.has(frame) == (before.has(frame) or row.reaches(frame))
+  })
+    and every address: Address {
+      word_in(after, address) == (row.word_at(address) else word_in(before, address))
+    }
 }
 
 spec fn Builder.entry(self, section: Section, index: Index) -> Entry? {
@@ -235,13 +266,20 @@ fn Builder.add(edit self, line: Line) {
     }
   }
 
+  claim if succeeds {
+    if line is :row(row) {
+      has_gained(@by_row, old @by_row, row)
+    } else {
+      identical(@by_row, old @by_row)
+    }
+  }
+
   match line {
     :blank => {}
     :cr3(frame) => {
       if not @is_at_start() { fail Problem.late_cr3 }
       @cr3_frame = frame
     }
-    :heading(:directory) if @cr3_frame is some(frame) => @begin(:page_table(frame))
     :heading(section) => @begin(section)
     :entry(index, entry) => match @section else fail Problem.outside_section {
       :directory => add_entry(edit @directory, index, entry)
@@ -254,7 +292,12 @@ fn Builder.add(edit self, line: Line) {
   }
 }
 
-fn Builder.begin(edit self, section: Section) {
+fn Builder.begin(edit self, heading: Section) {
+  section = match (heading, @cr3_frame) {
+    (:directory, some(frame)) => Section.page_table(frame)
+    else => heading
+  }
+
   match section {
     :directory => {
       if @has_directory { fail Problem.second_directory }
@@ -279,7 +322,27 @@ fn add_entry(edit entries: Entries, index: Index, entry: Entry) {
 }
 
 fn add_row(edit by_row: Rows, by_frame: Map<Frame, Entries>, row: Row) {
+  claim succeeds == has_room_for(by_frame, old by_row, row)
+  claim if succeeds { has_gained(by_row, old by_row, row) }
+
   for at, word in row.words {
+    spec end = row.start + 4 * at
+
+    invariant every frame: Frame {
+      by_row.has(frame)
+        == ((old by_row).has(frame) or at > 0 and row.start / 4096 <= frame <= (end - 1) / 4096)
+    }
+
+    invariant every address: Address {
+      if row.start <= address < end {
+        word_in(by_row, address) == row.word_at(address)
+          and word_in(old by_row, address) is none
+          and not by_frame.has(address / 4096)
+      } else {
+        word_in(by_row, address) == word_in(old by_row, address)
+      }
+    }
+
     address = row.start + 4 * at
     (frame, index) = (address / 4096, address % 4096 / 4)
     if by_frame.has(frame) { fail Problem.row_after_heading }
