@@ -24,6 +24,8 @@ pub fn Dump.entry_count(self) -> Int {
 pub fn Reading.address(self) -> Address { @frame * 4096 + @index * 4 }
 
 pub fn decode(word: Word) -> Entry {
+  claim result == entry_of(word)
+
   Entry {
     is_present: (word & 1) != 0,
     is_writable: (word & 2) != 0,
@@ -36,14 +38,21 @@ fn encode(entry: Entry) -> Word {
   entry.frame * 4096 + Int(entry.is_user) * 4 + Int(entry.is_writable) * 2 + Int(entry.is_present)
 }
 
-// These three are for the directory's words. Bit 7 means nothing in a page table.
-pub fn maps_large_page(word: Word) -> Bool { (word & 0x81) == 0x81 }
+// This is for a directory's word. Bit 7 means nothing in a page table.
+pub fn maps_large_page(word: Word) -> Bool {
+  claim result == (entry_of(word).is_present and has_bit_7(word))
+
+  (word & 0x81) == 0x81
+}
+
 pub fn large_page_frame(word: Word) -> Frame { (word >> 22) << 10 }
 fn has_reserved_bits(word: Word) -> Bool { (word & 0x3f_e000) != 0 }
 
 pub fn large_offset(address: Address) -> LargeOffset { address & 0x3f_ffff }
 
 fn Dump.word(self, frame: Frame, index: Index) -> Word? {
+  claim result == known_word(self, frame, index)
+
   entries = @by_heading.get(frame) else return @by_row.get(frame)?.get(index)
   if entries.get(index) is some(entry) { encode(entry) } else { 0 }
 }
@@ -53,6 +62,27 @@ fn Dump.read(self, frame: Frame, index: Index) -> Reading {
 }
 
 pub fn Dump.walk(self, access: Access) -> Walk {
+  spec address = access.address
+  spec first = selected_directory_word(self, address)
+
+  claim never panics
+  claim result.directory
+    == Reading { frame: @directory_frame, index: address / 0x40_0000, word: first }
+
+  // A page table is read only through a present entry that doesn't map a 4 MB page.
+  claim result.page_table
+    == if first is some(parent) and entry_of(parent).is_present and not has_bit_7(parent) {
+      some(Reading {
+        frame: parent / 4096,
+        index: address / 4096 % 1024,
+        word: selected_table_word(self, address),
+      })
+    } else {
+      none
+    }
+
+  claim result.outcome == right_outcome(self, access)
+
   directory = @read(@directory_frame, paging.directory_index(access.address))
   word = directory.word else return Walk { directory, outcome: :unknown_word(directory.address()) }
   parent = decode(word)
@@ -86,4 +116,86 @@ fn small_page_outcome(access: Access, parent: Entry, page_table: Reading) -> Out
 
 fn not_present(access: Access, level: paging.Level) -> Outcome {
   :decided(:fault(access.address, level, :not_present))
+}
+
+// The terms that the claims use. They're written from the ticket, and share no code with the walk.
+
+pub spec fn known_word(dump: Dump, frame: Frame, index: Index) -> Word? {
+  if not dump.by_heading.has(frame) { return (try dump.by_row.get(frame)).get(index) }
+  entry = dump.by_heading[frame].get(index) else return 0
+  entry.frame * 4096
+    + (if entry.is_present { 1 } else { 0 })
+    + (if entry.is_writable { 2 } else { 0 })
+    + (if entry.is_user { 4 } else { 0 })
+}
+
+pub spec fn selected_directory_word(dump: Dump, address: Address) -> Word? {
+  known_word(dump, dump.directory_frame, address / 0x40_0000)
+}
+
+pub spec fn selected_table_word(dump: Dump, address: Address) -> Word? {
+  known_word(dump, (try selected_directory_word(dump, address)) / 4096, address / 4096 % 1024)
+}
+
+pub spec fn entry_of(word: Word) -> Entry {
+  Entry {
+    is_present: word % 2 == 1,
+    is_writable: word / 2 % 2 == 1,
+    is_user: word / 4 % 2 == 1,
+    frame: word / 4096,
+  }
+}
+
+pub spec fn has_bit_7(word: Word) -> Bool { word / 128 % 2 == 1 }
+
+spec fn denied_by(word: Word, access: Access) -> paging.Cause? {
+  lacks_w = access.is_write and not entry_of(word).is_writable
+  lacks_u = access.is_user and not entry_of(word).is_user
+  if lacks_w and lacks_u { return :write_and_user }
+  if lacks_w { return :write }
+  if lacks_u { :user } else { none }
+}
+
+pub spec fn right_outcome(dump: Dump, access: Access) -> Outcome {
+  address = access.address
+  parent = selected_directory_word(dump, address)
+    else return :unknown_word(dump.directory_frame * 4096 + address / 0x40_0000 * 4)
+
+  if not entry_of(parent).is_present { return :decided(:fault(address, :directory, :not_present)) }
+  if has_bit_7(parent) {
+    if parent / 0x2000 % 512 != 0 { return :depends_on_processor }
+    if denied_by(parent, access) is some(cause) {
+      return :decided(:fault(address, :directory, cause))
+    }
+
+    return :decided(:physical(parent / 0x40_0000 * 0x40_0000 + address % 0x40_0000))
+  }
+
+  page = selected_table_word(dump, address)
+    else return :unknown_word(parent / 4096 * 4096 + address / 4096 % 1024 * 4)
+
+  if not entry_of(page).is_present { return :decided(:fault(address, :page_table, :not_present)) }
+  if denied_by(parent, access) is some(cause) {
+    return :decided(:fault(address, :directory, cause))
+  }
+
+  if denied_by(page, access) is some(cause) { return :decided(:fault(address, :page_table, cause)) }
+  :decided(:physical(page / 4096 * 4096 + address % 4096))
+}
+
+// Whatever the rest of memory holds, pasting it wouldn't change a physical address or a fault.
+pub proof fn ignores_what_was_not_pasted(part: Dump, whole: Dump, access: Access) {
+  require part.directory_frame == whole.directory_frame
+  require every frame: Frame, index: Index {
+    if known_word(part, frame, index) is some(word) { known_word(whole, frame, index) == word }
+  }
+
+  claim if part.walk(access).outcome is :decided(_) { whole.walk(access) == part.walk(access) }
+}
+
+// Nobody is sent to dump a word that they've already given.
+pub proof fn asks_only_for_what_is_missing(dump: Dump, access: Access) {
+  claim if dump.walk(access).outcome is :unknown_word(address) {
+    address % 4 == 0 and known_word(dump, address / 4096, address % 4096 / 4) is none
+  }
 }
