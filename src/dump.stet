@@ -45,7 +45,12 @@ pub fn maps_large_page(word: Word) -> Bool {
   (word & 0x81) == 0x81
 }
 
-pub fn large_page_frame(word: Word) -> Frame { (word >> 22) << 10 }
+pub fn large_page_frame(word: Word) -> Frame {
+  claim result == word / 0x40_0000 * 1024
+
+  (word >> 22) << 10
+}
+
 fn has_reserved_bits(word: Word) -> Bool { (word & 0x3f_e000) != 0 }
 
 pub fn large_offset(address: Address) -> LargeOffset { address & 0x3f_ffff }

@@ -51,21 +51,24 @@ fn step_line(step: Step) -> Text {
     :missing_table(frame, index) => table_words(frame, index, false, none)
   }
 
-  (place, contents) = match step {
-    :directory(index, entry) => (directory_place(index), describe(entry, "table frame"))
-    :page_table(frame, index, entry) => (table_place(frame, index), describe(entry, "page frame"))
+  match step {
+    :directory(index, entry) => directory_line(index, describe(entry, "table frame"))
+    :page_table(frame, index, entry) => table_line(frame, index, describe(entry, "page frame"))
     :missing_table(frame, index) =>
-      (table_place(frame, index), copy "not present (no table is written for this frame)")
+      table_line(frame, index, "not present (no table is written for this frame)")
   }
-
-  entry_line(place, contents)
 }
 
-fn entry_line(place: Str, contents: Str) -> Text {
+fn directory_line(index: paging.Index, contents: Str) -> Text {
+  claim result == "  directory[{hex.index(index)}]      ".bytes + contents
+
+  place = "directory[{hex.index(index)}]"
   "  {place.pad_end(table_place(0, 0).size)}  {contents}"
 }
 
-fn directory_place(index: paging.Index) -> Text { "directory[{hex.index(index)}]" }
+fn table_line(frame: paging.Frame, index: paging.Index, contents: Str) -> Text {
+  "  {table_place(frame, index)}  {contents}"
+}
 
 fn table_place(frame: paging.Frame, index: paging.Index) -> Text {
   "table {hex.frame(frame)}[{hex.index(index)}]"

@@ -73,6 +73,13 @@ pub fn Session.run_line(edit self, line: Str) -> Next {
     }
   }
 
+  // Every "can't tell" is remembered for the exit code, and nothing else counts as one.
+  claim @has_undecided_answer
+    == (old @has_undecided_answer
+      or (commands.parse(line) returns :walk(access)
+        and table_text.parse(old @text) returns :dump(memory)
+        and not explain.dump_walk(memory, access).is_decided))
+
   claim if commands.parse(line) fails {
     io.printed() == [] and io.print_error called and @has_complained
   }
