@@ -25,3 +25,10 @@ table 0x00103
 table 0x00104
   0x100  P--  0x00400   # 0xc0100000  kernel code
   0x101  PW-  0x00401   # 0xc0101000  kernel data
+
+# To walk a real guest's tables, replace all of this with its CR3, and then paste the rows that
+# QEMU's "xp /1024xw ADDRESS" prints. Headings still work beside them, for frames with no row.
+#
+#   cr3 0x00100000
+#   0000000000100080: 0x00101067 0x00102025 0x00000000 0x00103007
+#   0000000000101120: 0x12340025 0x12341067 0x123420a5 0x0005a3e0

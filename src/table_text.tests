@@ -70,6 +70,11 @@ test "cr3 gives the directory's frame, whose heading can be written either way" 
     == Entry { is_present: true, is_writable: false, is_user: true, frame: 0xa }
 }
 
+test "the sample's last comment shows a dump that has no mistakes" {
+  example = sample.lines().filter_map(line => line.strip_prefix("#   "))
+  expect dump_of(example.join("\n")).entry_count() == 8
+}
+
 test "cr3 comes once, first, with one 32-bit value" {
   expect_mistake(each("cr3", "cr3 100000", "cr3 0x100000000", "cr3 0x1 0x2"), 1, :bad_cr3)
   expect_mistake("{each("cr3 0x0", "directory", "table 0x1")}\n\ncr3 0x0", 3, :late_cr3)
