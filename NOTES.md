@@ -1,7 +1,8 @@
 # Notes
 
 ## Open questions
-- **Should a row's words need exactly eight digits?** The ticket doesn't ask for that, so any number that fits in 32 bits is a word. But then a paste that's cut off in its last word isn't noticed, and nor is an `xp /xg` dump whose upper halves are all 0.
+- **Which address should a fault in an access's second page give?** The ticket doesn't mention an access that runs over the end of its page. Rule 5 says the address that was typed, so the fault's line has that. An x86 would put the second page's first address in CR2, and that one is on the "continues" line above. To have it in the fault's line, rule 5 has to change.
+- **Should an access that runs past 0xffffffff wrap around to 0?** The ticket doesn't say, and processors differ, so it's refused.
 
 ## Rules that must always hold
 1. A successful walk gives me the page frame shifted left 12 bits plus my offset, from the entries that bits 31 to 22 and 21 to 12 select. For a 4 MB page, the frame is the directory entry's with its low ten bits clear, and the offset is bits 21 to 0.
@@ -17,16 +18,22 @@
 11. No physical address or fault that I'm given depends on memory that I didn't paste.
 12. With `cr3`, a table gives the same answers written under headings as dumped in full.
 13. A text without `cr3` gets the same answers as it did before dumps could be pasted.
+14. An access without a size gets the same answer as it did before sizes, from any text that's still accepted.
+15. A word that was cut short is never read as a number.
+16. Rules 1 to 4 hold for each page that my access touches, in order. So it succeeds only if every one of its bytes would, and each byte lands where it would by itself.
 
 ## Other rules
 - A kernel write to a read-only page faults, as on an x86 with CR0.WP set.
+- A size is `size=1`, `2`, `4`, `8` or `16`, written just so, and given at most once. `size=1` is the same as no size.
+- An access that runs over the end of its page gets a second walk, unless the first ends in a fault or "can't tell". Its bytes are given as one range if they lie together in physical memory, and otherwise as two.
+- An access whose last byte would lie past 0xffffffff is refused.
 - An entry that denies both the write and the user reports both. When the two levels deny different things, only the directory's cause is reported.
 - Without `cr3`, a frame that has no table written for it has nothing present, and the walk says that the table is missing. With `cr3`, its words are unknown unless rows give them.
 - With `cr3`, an entry that isn't present shows only that, its word and where that lies. A walk that needs an unknown word stops there, even if the directory denies the access.
 - With `cr3`, the "Loaded" line counts the entries and words that are given, and the frames that have a heading or a word.
 - With `cr3`, `table FRAME` for CR3's frame is the same heading as `directory`.
-- A row needs a space after its colon. A word that's given twice is a mistake even if both agree.
-- Without `cr3`, a row that's written correctly is a mistake whose reason asks for `cr3`, even if that line comes later.
+- A row's word has exactly eight digits after its 0x. A row needs a space after its colon. A word that's given twice is a mistake even if both agree.
+- Without `cr3`, a row that's written correctly is a mistake whose reason asks for `cr3`, even if that line comes later. If only the length of a word is wrong, the reason asks for eight digits first.
 - The editor opens at the start only if standard input is a terminal and no FILE is given. With no editor set, the run goes on with the table that it has.
 - A table's first mistake is reported with its line. A repeated directory, table or index is a mistake. So is a carriage return between two parts of a line, since editors differ on whether it ends the line.
 - After an edit with a mistake, addresses are refused until it's fixed, and `edit` reopens the text as it was saved.
