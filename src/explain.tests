@@ -310,13 +310,13 @@ test "a table gives the same answers under headings as dumped in full" (
         flags = Int(bits.written.has('P'))
           + 2 * Int(bits.written.has('W'))
           + 4 * Int(bits.written.has('U'))
-        rows.add(" 0x{target}00{flags}")
+        rows.add(" 0x0000{target}00{flags}")
       } else {
-        rows.add(" 0x0")
+        rows.add(" 0x00000000")
       }
     }
 
-    rows.add(" 0x0".repeat(1021))
+    rows.add(" 0x00000000".repeat(1021))
   }
 
   for place in 0..16 {

@@ -587,8 +587,8 @@ test "a mistake in a pasted dump is pointed out, with a reason that fits it" wit
     ("0x101124: 0x12341067", :second_word),
     ("directory", :heading_after_row),
     ("table 0x00101", :heading_after_row),
-    ("0x102002: 0x1", :unaligned_row),
-    ("0xfffffffc: 0x1 0x2", :row_past_end),
+    ("0x102002: 0x00000001", :unaligned_row),
+    ("0xfffffffc: 0x00000001 0x00000002", :row_past_end),
     ("0x102000: 12340025", :bad_word),
     ("0x102000: 0x100000000", :bad_word),
     ("0x102000:", :empty_row),
@@ -605,5 +605,21 @@ test "a mistake in a pasted dump is pointed out, with a reason that fits it" wit
       exit_code: 2,
       stderr: "pagewalk: line 1: {table_text.Problem.row_without_cr3.message}\n",
     }
+  })
+}
+
+test "a pasted word that doesn't have eight digits is a mistake" with scenarios {
+  with_tool(() => {
+    for words in ["0x12340025 0x12341", "0x0", "0x0000000012340025"] {
+      expect run_on("{pasted}0x102000: {words}", "0x08400000\n") == CommandResult {
+        exit_code: 2,
+        stderr: "pagewalk: line 6: a word has to be from 0x00000000 to 0xffffffff, "
+          + "with its 0x and exactly eight digits\n",
+      }
+    }
+
+    expect run_on("{pasted}0x102000: 0x00000000", "0x08400000\n").stdout.ends_with(
+      "\npage fault at 0x08400000, page table level: not present (P is clear), error code 0x0\n"
+    )
   })
 }

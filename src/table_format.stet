@@ -28,8 +28,12 @@ spec fn row_meaning(address: [u8], words: [[u8]]) -> Row? {
   if not hex.is_number_up_to(with_0x, 0xffff_ffff) { return none }
   start = hex.value_of(with_0x)
   if start % 4 != 0 or words.is_empty() or start + 4 * words.size - 1 > 0xffff_ffff { return none }
-  if not every word in words { hex.is_number_up_to(word, 0xffff_ffff) } { return none }
+  if not every word in words { is_word(word) } { return none }
   Row { start, words: words.map(word => hex.value_of(word)) }
+}
+
+spec fn is_word(word: [u8]) -> Bool {
+  hex.is_number_up_to(word, 0xffff_ffff) and word.size == 2 + 8
 }
 
 // Returns the word that has the byte at this address.

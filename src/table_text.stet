@@ -25,7 +25,7 @@ pub table Problem   | message: Str {
   bad_row_address   | "a row's address has to be hexadecimal, from 0x00000000 to 0xffffffff"
   unaligned_row     | "a row's address has to be a multiple of 4"
   empty_row         | "a row needs at least one word after its address"
-  bad_word          | "a word has to be from 0x00000000 to 0xffffffff, with its 0x"
+  bad_word          | "a word has to be from 0x00000000 to 0xffffffff, with its 0x and exactly eight digits"
   row_past_end      | "this row runs past address 0xffffffff"
   second_word       | "a word of this row is already given above"
   row_after_heading | "a word of this row is in a frame that already has a heading above"
@@ -111,8 +111,8 @@ pub fn parse(text: Str) -> Contents {
   }
 }
 
-// has_cr3 only chooses the reason for a mistake. Without cr3, a line that isn't a correct row is
-// taken for a faulty heading or entry.
+// has_cr3 only chooses the reason for a mistake. Without cr3, a line that doesn't look like a row
+// is taken for a faulty heading or entry.
 fn parse_line(line: Str, has_cr3: Bool) -> Line {
   claim succeeds == (meaning(line) is not none)
   claim if succeeds { meaning(line) == result }
@@ -126,9 +126,9 @@ fn parse_line(line: Str, has_cr3: Bool) -> Line {
   match words {
     [] => :blank
     [first, ..]
-      if first.strip_suffix(":") is some(address) and (has_cr3 or is_row(address, words[1..])) =>
-        :row(parse_row(address, words[1..]))
-    ["cr3", value] => :cr3(parse_word(value, :bad_cr3) >> 12)
+      if first.strip_suffix(":") is some(address)
+        and (has_cr3 or looks_like_row(address, words[1..])) => :row(parse_row(address, words[1..]))
+    ["cr3", value] => :cr3(parse_cr3(value) >> 12)
     ["cr3", ..] => fail Problem.bad_cr3
     ["directory"] => :heading(:directory)
     ["table", frame] => :heading(:page_table(parse_frame(frame)))
@@ -137,10 +137,14 @@ fn parse_line(line: Str, has_cr3: Bool) -> Line {
   }
 }
 
-fn is_row(address: Str, words: [Str]) -> Bool {
+// A row with a word of the wrong length still looks like one.
+fn looks_like_row(address: Str, words: [Str]) -> Bool {
   proved require not address.has('X')
 
-  _ = parse_row(address, words) catch _ { return false }
+  _ = parse_row(address, words) catch problem {
+    return problem == :bad_word and words.all(word => word.starts_with("0x"))
+  }
+
   true
 }
 
@@ -154,7 +158,7 @@ fn parse_row(address: Str, words: [Str]) -> Row {
   if start % 4 != 0 { fail Problem.unaligned_row }
   if words.is_empty() { fail Problem.empty_row }
   if start + 4 * words.size > 0x1_0000_0000 { fail Problem.row_past_end }
-  Row { start, words: words.map(word => parse_word(word, :bad_word)) }
+  Row { start, words: words.map(word => parse_word(word)) }
 }
 
 fn parse_entry(bits: Str, frame: Str) -> Entry {
@@ -180,8 +184,14 @@ fn parse_frame(word: Str) -> Frame {
   Frame.of(hex.parse(word) else fail Problem.bad_frame) else fail Problem.bad_frame
 }
 
-fn parse_word(word: Str, problem: Problem) -> Word {
-  Word.of(hex.parse(word) else fail problem) else fail problem
+fn parse_cr3(word: Str) -> Word {
+  Word.of(hex.parse(word) else fail Problem.bad_cr3) else fail Problem.bad_cr3
+}
+
+// Only its length shows that a word wasn't cut off in a paste.
+fn parse_word(word: Str) -> Word {
+  if word.size != "0x00000000".size { fail Problem.bad_word }
+  Word.of(hex.parse(word) else fail Problem.bad_word) else fail Problem.bad_word
 }
 
 // What's been read so far, and the section that the next entry belongs to.

@@ -88,7 +88,9 @@ test "with cr3, no frame has two headings" {
 
 test "a row's words lie 4 bytes apart, and may run into the next frame" {
   address = each("0x100ff8", "100FF8", "0X0100ff8", "0000000000100ff8")
-  rows = dump_of("cr3 0x0\n{address}: 0x1\t0xFFFFFFFF 0x0 # c\r\nfffffffc: 0x4").by_row
+  rows = dump_of(
+    "cr3 0x0\n{address}: 0x00000001\t0xFFFFFFFF 0x00000000 # c\r\nfffffffc: 0x00000004"
+  ).by_row
   expect rows == Map.of_pairs([
     (0x100, Map.of_pairs([(0x3fe, 1), (0x3ff, 0xffff_ffff)])),
     (0x101, Map.of_pairs([(0, 0)])),
@@ -97,35 +99,57 @@ test "a row's words lie 4 bytes apart, and may run into the next frame" {
 }
 
 test "a row doesn't end the section above it" {
-  expect parse("cr3 0x0\ntable 0x1\n0x2000: 0x1\n0x0 PWU 0x1")
-    == parse("cr3 0x0\n0x2000: 0x1\ntable 0x1\n0x0 PWU 0x1")
-  expect_mistake("cr3 0x0\n0x2000: 0x1\n0x0 PWU 0x1", 3, :outside_section)
+  expect parse("cr3 0x0\ntable 0x1\n0x2000: 0x00000001\n0x0 PWU 0x1")
+    == parse("cr3 0x0\n0x2000: 0x00000001\ntable 0x1\n0x0 PWU 0x1")
+  expect_mistake("cr3 0x0\n0x2000: 0x00000001\n0x0 PWU 0x1", 3, :outside_section)
 }
 
 test "a row's address is one aligned 32-bit number, and is followed by a space" {
   address = each("", "0x", "0x0x0", "-4", "g0", "0:", "100000000", "10000000000000000")
-  expect_mistake("cr3 0x0\n{address}: 0x1", 2, :bad_row_address)
-  expect_mistake("cr3 0x0\n{each("0x0:0x1", "0x0 0x1")}", 2, :unknown_in_dump)
+  expect_mistake("cr3 0x0\n{address}: 0x00000001", 2, :bad_row_address)
+  expect_mistake("cr3 0x0\n{each("0x0:0x00000001", "0x0 0x00000001")}", 2, :unknown_in_dump)
 }
 
 test "a row can't run into a word or a heading's frame that's already given" {
-  expect_mistake("cr3 0x0\n0x2000: 0x1\n0x1ffc: 0x1 0x1", 3, :second_word)
+  expect_mistake("cr3 0x0\n0x2000: 0x00000001\n0x1ffc: 0x00000001 0x00000001", 3, :second_word)
   expect_mistake(
-    "cr3 0x2000\n{each("directory", "table 0x2")}\n0x1ffc: 0x1 0x1",
+    "cr3 0x2000\n{each("directory", "table 0x2")}\n0x1ffc: 0x00000001 0x00000001",
     3,
     :row_after_heading,
   )
   expect_mistake(
-    "cr3 0x2000\n0x1ffc: 0x1 0x1\n{each("directory", "table 0x2")}",
+    "cr3 0x2000\n0x1ffc: 0x00000001 0x00000001\n{each("directory", "table 0x2")}",
     3,
     :heading_after_row,
   )
 }
 
 test "without cr3, a row asks for it, and other lines with a colon are mistakes as before" {
-  expect_mistake("directory\n{each("0x0: 0x1", "0: 0x1 0x2")}\ncr3 0x0", 2, :row_without_cr3)
+  expect_mistake(
+    "directory\n{each("0x0: 0x00000001", "0: 0x00000001 0x00000002")}\ncr3 0x0",
+    2,
+    :row_without_cr3,
+  )
   expect_mistake("directory:", 1, :unknown_line)
   expect_mistake("directory\n0x020: PWU 0x1", 2, :bad_index)
+}
+
+test "a row's word has exactly eight digits, with cr3 or without" {
+  word = "0x" + each("0", "1").repeat(each(0, 1, 5, 7, 9, 16))
+  row = each("0x0: {word}", "0x0: {word} 0x00000001", "0x0: 0x00000001 {word} # comment")
+  expect_mistake("{each("cr3 0x0", "directory")}\n{row}\n", 2, :bad_word)
+}
+
+test "wherever a paste is cut off, each word that's read from it is whole" {
+  row = "0000000000101120: 0x12340025 0x12341067"
+  text = "cr3 0x0\n{row[..each(1..=row.size)]}{each("", "\n", "\r\n")}"
+  if text.contains(row) {
+    expect dump_of(text).by_row[0x101].values() == [0x1234_0025, 0x1234_1067]
+  } else if text.trim().ends_with("0x12340025") {
+    expect dump_of(text).by_row[0x101].values() == [0x1234_0025]
+  } else {
+    expect parse(text) fails Mistake { line_number: 2, .. }
+  }
 }
 
 fn written(entries: Entries) -> Text {
@@ -181,7 +205,7 @@ fn plain_row(start: Str, words: [Text]) -> List<(Int, Int)>? {
   var address = try (plain_number(start, 0xffff_ffff) else plain_number("0x{start}", 0xffff_ffff))
   var placed = List<(Int, Int)>()
   for word in words {
-    if address % 4 != 0 or address > 0xffff_ffff { return none }
+    if address % 4 != 0 or address > 0xffff_ffff or word.size != 10 { return none }
     placed.push((address, try plain_number(word, 0xffff_ffff)))
     address += 4
   }
@@ -270,7 +294,7 @@ const small =
   "directory\n0x3ff P-U 0xfffff\n0x3fe -W- 0x1 # c\ntable 0x1\n0x3ff PWU 0x2\ntable 0x2\n"
 
 // Here it can also move a row onto another, into a heading's frame or past the end.
-const small_dump = "cr3 0xffff1000\ndirectory\n2ffc: 0x1 0xffffffff\n0x1 P-U 0x2\n0x3004: 0x0\nfffffff8: 0x1 0x2\ntable 0x4"
+const small_dump = "cr3 0xffff1000\ndirectory\n2ffc: 0x00000001 0xffffffff\n0x1 P-U 0x2\n0x3004: 0x00000000\nfffffff8: 0x00000001 0x00000002\ntable 0x4"
 
 test "no slip of one byte is guessed at" {
   text: Str = each(small, small_dump)
@@ -311,10 +335,10 @@ test "so are headings and rows in any order, wherever cr3 comes" {
     "table 0x1",
     "table 0x2",
     "0x0 PWU 0x1",
-    "0x1ffc: 0x1",
-    "0x1ffc: 0x2 0x3",
-    "0x2000: 0x3 0x4",
-    "0x2004: 0x5",
+    "0x1ffc: 0x00000001",
+    "0x1ffc: 0x00000002 0x00000003",
+    "0x2000: 0x00000003 0x00000004",
+    "0x2004: 0x00000005",
   ]
 
   start = "{choices[each(0..10)]}\n{choices[each(0..10)]}"
