@@ -13,7 +13,7 @@ test "an access is a kernel read unless it says otherwise" {
 test "any access reads back as it was typed" (access: Access) {
   kind = if access.is_write { "w" } else { "r" }
   mode = if access.is_user { "user" } else { "kernel" }
-  expect parse("{kind} {mode} 0x{access.address.hex(1)}") == :walk(access)
+  expect parse("{kind} {mode} 0x{access.address.hex(1)}") == :walk(Access { ..access, size: 1 })
 }
 
 test "an address has at most 32 bits" {

@@ -66,6 +66,7 @@ fn Dump.read(self, frame: Frame, index: Index) -> Reading {
   Reading { frame, index, word: @word(frame, index) }
 }
 
+// Walks the access's first byte.
 pub fn Dump.walk(self, access: Access) -> Walk {
   spec address = access.address
   spec first = selected_directory_word(self, address)

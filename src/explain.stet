@@ -3,7 +3,7 @@ part explain_dump
 
 import ./dump { Dump, Reading, Word }
 import ./hex
-import ./paging { Access, Cause, Entry, Level, Outcome, Step, Tables }
+import ./paging { Access, Cause, Entry, Level, Outcome, Range, Step, Tables }
 
 // Returns a line for the access, one for each entry that's read and one for the outcome.
 pub fn walk(tables: Tables, access: Access) -> List<Text> {
@@ -87,10 +87,14 @@ fn describe(listed: Entry?, frame_label: Str) -> Text {
 fn outcome_line(outcome: Outcome) -> Text {
   match outcome {
     :physical(address) => "physical address {hex.address(address)}"
+    :one_range(range) => "physical addresses {range_text(range)}"
+    :two_ranges(head, tail) => "physical addresses {range_text(head)}, then {range_text(tail)}"
     :fault(address, level, cause) =>
       "page fault at {hex.address(address)}, {level_name(level)} level: {reason(cause)}"
   }
 }
+
+fn range_text(range: Range) -> Text { "{hex.address(range.first)} to {hex.address(range.last)}" }
 
 table level_name(level: Level) -> Str {
   :directory  => "directory"
@@ -151,6 +155,10 @@ spec fn outcome_words(first: Entry?, second: Entry?, access: Access) -> [u8] {
   if denial_words(second, access) is some(words) { return fault + "page table level: " + words }
   page = second else return []
   "physical address {hex.address(page.frame * 4096 + access.address % 4096)}"
+}
+
+spec fn range_words(range: Range) -> [u8] {
+  "{hex.address(range.first)} to {hex.address(range.last)}"
 }
 
 spec fn denial_words(listed: Entry?, access: Access) -> Str? {

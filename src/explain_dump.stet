@@ -139,6 +139,9 @@ spec fn source_words(frame: paging.Frame, index: paging.Index, word: Word) -> [u
 spec fn dump_outcome_words(outcome: dump.Outcome, access: Access) -> [u8] {
   match outcome {
     :decided(:physical(address)) => "physical address {hex.address(address)}"
+    :decided(:one_range(range)) => "physical addresses ".bytes + range_words(range)
+    :decided(:two_ranges(head, tail)) =>
+      "physical addresses ".bytes + range_words(head) + ", then " + range_words(tail)
     :decided(:fault(address, level, cause)) => "page fault at {hex.address(address)}, ".bytes
       + (if level == :directory { "directory level: " } else { "page table level: " })
       + cause_words(cause)

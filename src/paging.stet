@@ -4,6 +4,7 @@ pub type Address = Int where 0 <= it <= 0xffff_ffff
 pub type Frame = Int where 0 <= it <= 0xf_ffff
 pub type Index = Int where 0 <= it <= 0x3ff
 pub type Offset = Int where 0 <= it <= 0xfff
+pub type AccessSize = Int where 1 <= it <= 16 and it is 1 | 2 | 4 | 8 | 16
 
 // The frame holds a page table if the entry is in the directory, and a page if it's in a table.
 pub data Entry { is_present: Bool, is_writable: Bool, is_user: Bool, frame: Frame }
@@ -14,11 +15,23 @@ pub type Entries = Map<Index, Entry>
 // The directory, and each page table by the frame that it's in.
 pub data Tables { directory: Entries, by_frame: Map<Frame, Entries> }
 
-pub data Access { address: Address, is_write: Bool, is_user: Bool }
+pub data Access { address: Address, is_write: Bool, is_user: Bool, size: AccessSize = 1 }
+  where address + size <= 0x1_0000_0000
+
+pub fn Access.last_address(self) -> Address { @address + @size - 1 }
+
+// The physical addresses of bytes that lie together.
+pub data Range { first: Address, last: Address }
 
 pub type Level = directory | page_table
 pub type Cause = not_present | write | user | write_and_user
-pub type Outcome = physical(Address) | fault(Address, Level, Cause)
+
+// A walk is of one byte, so only span.stet gives ranges.
+pub type Outcome =
+  | physical(Address)
+  | one_range(Range)
+  | two_ranges(Range, Range)
+  | fault(Address, Level, Cause)
 
 // One entry that a walk read. The entry is none if its index isn't listed.
 pub type Step =
@@ -55,6 +68,7 @@ pub fn check_permissions(access: Access, directory_entry: Entry, table_entry: En
   :physical((table_entry.frame << 12) | offset(access.address))
 }
 
+// Walks the access's first byte.
 pub fn walk(tables: Tables, access: Access) -> Walk {
   spec first = selected_directory_entry(tables, access.address)
   spec second = selected_table_entry(tables, access.address)
