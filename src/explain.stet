@@ -3,45 +3,63 @@ part explain_dump
 
 import ./dump { Dump, Reading, Word }
 import ./hex
-import ./paging { Access, Cause, Entry, Level, Outcome, Range, Step, Tables }
+import ./paging { Access, Address, Cause, Entry, Level, Outcome, Range, Step, Tables }
+import ./span
 
-// Returns a line for the access, one for each entry that's read and one for the outcome.
+const continuation = "continues in the next page at"
+
+// For each page that's walked, returns a line for the address and one for each entry that's read.
+// The last line is the outcome.
 pub fn walk(tables: Tables, access: Access) -> List<Text> {
-  spec address = access.address
-  spec first = paging.selected_directory_entry(tables, address)
-  spec second = paging.selected_table_entry(tables, address)
-  spec upper_index = address / 0x40_0000
-  spec lower_index = address / 4096 % 1024
+  spec first = paging.selected_directory_entry(tables, access.address)
+  spec second = paging.selected_table_entry(tables, access.address)
+  spec followed = span.through_tables(tables, access)
 
   claim never panics
-  claim result.size == if paging.is_present(first) { 4 } else { 3 }
-  claim result[0]
-    == "{access_words(access)} of {hex.address(address)}: directory index {hex.index(upper_index)}, "
-      + "table index {hex.index(lower_index)}, offset {hex.offset(address % 4096)}"
+  claim result
+    == page_words(tables, opening_words(access), access.address)
+      + (if followed.second is none {
+        []
+      } else {
+        page_words(tables, "continues in the next page at", (access.address / 4096 + 1) * 4096)
+      })
+      + [outcome_words(followed.outcome)]
 
-  claim result[1] == directory_words(upper_index, first)
-  claim if first is some(parent) and parent.is_present {
-    result[2] == table_words(parent.frame, lower_index, tables.by_frame.has(parent.frame), second)
+  claim if access.size == 1 {
+    result[result.size - 1] == one_byte_words(first, second, access)
   }
 
-  claim result[result.size - 1] == outcome_words(first, second, access)
+  spanned = span.through_tables(tables, access)
+  var lines = page_lines(opening(access), access.address, spanned.first)
+  if spanned.second is some(walked) {
+    lines.append(page_lines(continuation, span.next_page(access).address, walked))
+  }
 
-  walked = paging.walk(tables, access)
-  prove outcome_line(walked.outcome) == outcome_words(first, second, access)
-  [access_line(access)] + walked.steps.map(step => step_line(step)) + [outcome_line(walked.outcome)]
+  lines.push(outcome_line(spanned.outcome))
+  lines
 }
 
-fn access_line(access: Access) -> Text {
-  table_index = hex.index(paging.table_index(access.address))
-  offset = hex.offset(paging.offset(access.address))
-  "{access_start(access)}, table index {table_index}, offset {offset}"
-}
+// Returns the words that come before the address.
+fn opening(access: Access) -> Text {
+  claim result == opening_words(access)
 
-fn access_start(access: Access) -> Text {
   mode = if access.is_user { "user" } else { "kernel" }
   kind = if access.is_write { "write" } else { "read" }
-  directory_index = hex.index(paging.directory_index(access.address))
-  "{mode} {kind} of {hex.address(access.address)}: directory index {directory_index}"
+  if access.size == 1 { "{mode} {kind} of" } else { "{mode} {kind} of {access.size} bytes at" }
+}
+
+fn page_lines(lead: Str, address: Address, walked: paging.Walk) -> List<Text> {
+  [address_line(lead, address)] + walked.steps.map(step => step_line(step))
+}
+
+fn address_line(lead: Str, address: Address) -> Text {
+  table_index = hex.index(paging.table_index(address))
+  offset = hex.offset(paging.offset(address))
+  "{address_start(lead, address)}, table index {table_index}, offset {offset}"
+}
+
+fn address_start(lead: Str, address: Address) -> Text {
+  "{lead} {hex.address(address)}: directory index {hex.index(paging.directory_index(address))}"
 }
 
 fn step_line(step: Step) -> Text {
@@ -85,6 +103,8 @@ fn describe(listed: Entry?, frame_label: Str) -> Text {
 }
 
 fn outcome_line(outcome: Outcome) -> Text {
+  claim result == outcome_words(outcome)
+
   match outcome {
     :physical(address) => "physical address {hex.address(address)}"
     :one_range(range) => "physical addresses {range_text(range)}"
@@ -120,6 +140,34 @@ spec fn access_words(access: Access) -> Str {
   }
 }
 
+spec fn opening_words(access: Access) -> [u8] {
+  access_words(access).bytes + match access.size {
+    1 => " of"
+    2 => " of 2 bytes at"
+    4 => " of 4 bytes at"
+    8 => " of 8 bytes at"
+    else => " of 16 bytes at"
+  }
+}
+
+spec fn address_words(lead: [u8], address: Address) -> [u8] {
+  lead
+    + " {hex.address(address)}: directory index {hex.index(address / 0x40_0000)}, "
+    + "table index {hex.index(address / 4096 % 1024)}, offset {hex.offset(address % 4096)}"
+}
+
+spec fn page_words(tables: Tables, lead: [u8], address: Address) -> [[u8]] {
+  first = paging.selected_directory_entry(tables, address)
+  second = paging.selected_table_entry(tables, address)
+  top = [address_words(lead, address), directory_words(address / 0x40_0000, first)]
+  if first is some(parent) and parent.is_present {
+    is_written = tables.by_frame.has(parent.frame)
+    return top + [table_words(parent.frame, address / 4096 % 1024, is_written, second)]
+  }
+
+  top
+}
+
 spec fn directory_words(index: paging.Index, listed: Entry?) -> [u8] {
   "  directory[{hex.index(index)}]      ".bytes + entry_words(listed, "table frame")
 }
@@ -147,7 +195,7 @@ spec fn entry_words(listed: Entry?, frame_label: [u8]) -> [u8] {
     + " {hex.frame(entry.frame)}"
 }
 
-spec fn outcome_words(first: Entry?, second: Entry?, access: Access) -> [u8] {
+spec fn one_byte_words(first: Entry?, second: Entry?, access: Access) -> [u8] {
   fault = "page fault at {hex.address(access.address)}, ".bytes
   if not paging.is_present(first) { return fault + "directory level: not present (P is clear)" }
   if not paging.is_present(second) { return fault + "page table level: not present (P is clear)" }
@@ -155,6 +203,18 @@ spec fn outcome_words(first: Entry?, second: Entry?, access: Access) -> [u8] {
   if denial_words(second, access) is some(words) { return fault + "page table level: " + words }
   page = second else return []
   "physical address {hex.address(page.frame * 4096 + access.address % 4096)}"
+}
+
+spec fn outcome_words(outcome: Outcome) -> [u8] {
+  match outcome {
+    :physical(address) => "physical address {hex.address(address)}"
+    :one_range(range) => "physical addresses ".bytes + range_words(range)
+    :two_ranges(head, tail) =>
+      "physical addresses ".bytes + range_words(head) + ", then " + range_words(tail)
+    :fault(address, level, cause) => "page fault at {hex.address(address)}, ".bytes
+      + (if level == :directory { "directory level: " } else { "page table level: " })
+      + cause_words(cause)
+  }
 }
 
 spec fn range_words(range: Range) -> [u8] {

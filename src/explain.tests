@@ -82,11 +82,45 @@ table Bits | written: Str | words: Str {
   pwu      | "PWU"        | "present, writable, user"
 }
 
+// Works out a sized access's answer from each of its bytes' own answers, one byte after another.
+fn expected_sized(access: Access, answer_for: fn(Access) -> List<Text>) -> List<Text> {
+  if access.size == 1 { return answer_for(access) }
+  var lines = List<Text>(), ranges = List<(Int, Int)>()
+  for address in access.address..access.address + access.size {
+    var answer = answer_for(Access { ..access, address, size: 1 })
+    outcome = answer.pop() else panic("the answer is empty")
+    page_size = if answer[1].contains("4 MB") { 0x40_0000 } else { 0x1000 }
+    if address == access.address {
+      answer[0] = answer[0].replace(" of ", " of {access.size} bytes at ")
+      lines.append(answer)
+    } else if address % page_size == 0 {
+      answer[0] = "continues in the next page at {answer[0].cut_text(" of ").1 else panic("no of")}"
+      lines.append(answer)
+    }
+
+    digits = outcome.strip_prefix("physical address 0x")
+      else return lines + [
+        outcome.replace("fault at {spelled(address, 8)}", "fault at {spelled(access.address, 8)}"),
+      ]
+
+    physical = digits.parse_digits(16) else panic("the address isn't hexadecimal")
+    if ranges.last() is some((_, last)) and last + 1 == physical {
+      ranges[ranges.size - 1].1 = physical
+    } else {
+      ranges.push((physical, physical))
+    }
+  }
+
+  spelled_ranges = ranges.map(((first, last)) => "{spelled(first, 8)} to {spelled(last, 8)}")
+  lines + ["physical addresses {spelled_ranges.join(", then ")}"]
+}
+
 data Written { bits: Bits, frame: paging.Frame }
 
 // Writes a table that has these two entries for the access, among others that it mustn't read, and
 // checks every line of the answer.
-fn check_answer(access: Access, upper: Written, lower: Written) {
+fn check_answer(sized: Access, upper: Written, lower: Written) {
+  access = Access { ..sized, size: 1 }
   address = spelled(access.address, 8)
   (upper_index, lower_index) =
     (bit_range(access.address, 31, 22), bit_range(access.address, 21, 12))
@@ -123,6 +157,7 @@ fn check_answer(access: Access, upper: Written, lower: Written) {
   })
 
   expect walk(tables, access) == expected
+  expect walk(tables, sized) == expected_sized(sized, byte => walk(tables, byte))
 }
 
 test "every combination of bits and access is explained as the spec says" {
@@ -267,7 +302,7 @@ fn check_dump_answer(cr3: Word, access: Access, upper: Word?, lower: Word?) {
 
   rows = memory.map((address, word) => "{spelled(address, 8)}: {spelled(word, 8)}\n")
   answer = answer_from("cr3 {spelled(cr3, 8)}\n{rows.join("")}", access)
-  expect answer.lines == expected_dump_answer(cr3, memory, access)
+  expect answer.lines == expected_sized(access, byte => expected_dump_answer(cr3, memory, byte))
   expect answer.is_decided == not answer.lines.any(line => line.starts_with("can't tell"))
 }
 
@@ -328,4 +363,53 @@ test "a table gives the same answers under headings as dumped in full" (
 
     expect answer_from(headings, access) == answer_from(rows, access)
   }
+}
+
+// Calls `check` with each size and kind of access, at each address from 16 bytes below the
+// boundary.
+fn each_access_near(boundary: Address, check: fn(Access)) {
+  for address in boundary - 16..=boundary {
+    for size in [2, 4, 8, 16] {
+      check(Access { address, is_write: false, is_user: false, size })
+      check(Access { address, is_write: true, is_user: true, size })
+    }
+  }
+}
+
+test "near a page's end, a sized access is answered as its bytes are" {
+  (first, second, frame) = (each(Bits.all).written, each(Bits.all).written, each(0x6, 0x7, 0x8))
+  tables = tables_of("""
+    directory
+      0x0 PWU 0x1
+      0x1 {second} 0x2
+    table 0x1
+      0x000 {first} 0x7
+      0x001 {second} 0x{frame}
+      0x3ff {first} 0x7
+    table 0x2
+      0x000 PWU 0x{frame}
+    """)
+
+  each_access_near(each(0x1000, 0x40_0000), access => {
+    expect walk(tables, access) == expected_sized(access, byte => walk(tables, byte))
+  })
+}
+
+test "so it is in a dump, whatever lies on each side" {
+  // A table, one that denies the user, a missing one, an unknown one, and four kinds of 4 MB page.
+  parents: List<Word?> = [none, 0x1007, 0x1003, 0x1006, 0x9007, 0x87, 0x40_0087, 0x85, 0x2087]
+  pages: List<Word?> = [none, 0x40_0007, 0x3f_f007, 0x8005, 0x8006]
+  var memory = Map.of_pairs([(0x1004, 0x40_0007), (0x1ffc, 0x3f_f007)])
+  if parents[each(0..9)] is some(word) { memory[0x5000] = word }
+  if parents[each(0..9)] is some(word) { memory[0x5004] = word }
+  if pages[each(0..5)] is some(word) { memory[0x1000] = word }
+  rows = memory.map((address, word) => "{spelled(address, 8)}: {spelled(word, 8)}\n")
+  :dump(pasted) = table_text.parse("cr3 0x5000\n{rows.join("")}") else panic("there's no cr3 line")
+
+  each_access_near(each(0x1000, 0x2000, 0x40_0000), access => {
+    answer = dump_walk(pasted, access)
+    expect answer.lines
+      == expected_sized(access, byte => expected_dump_answer(0x5000, memory, byte))
+    expect answer.is_decided == not answer.lines.any(line => line.starts_with("can't tell"))
+  })
 }

@@ -5,44 +5,53 @@ part of explain
 pub data Answer { lines: List<Text>, is_decided: Bool }
 
 pub fn dump_walk(memory: Dump, access: Access) -> Answer {
-  spec address = access.address
-  spec first = dump.selected_directory_word(memory, address)
-  spec second = dump.selected_table_word(memory, address)
-  spec outcome = dump.right_outcome(memory, access)
+  spec followed = span.through_dump(memory, access)
 
   claim never panics
-  claim result.is_decided == (outcome is :decided(_))
-  claim result.lines.size == if leads_to_table(first) { 4 } else { 3 }
-  claim result.lines[0] == dump_access_words(access, first)
-  claim result.lines[1] == dump_directory_words(memory.directory_frame, address / 0x40_0000, first)
-  claim if first is some(parent) and leads_to_table(first) {
-    result.lines[2] == dump_table_words(parent / 4096, address / 4096 % 1024, second)
+  claim result.is_decided == (followed.outcome is :decided(_))
+  claim result.lines
+    == dump_page_words(memory, opening_words(access), access.address)
+      + (if followed.second is none {
+        []
+      } else {
+        dump_page_words(memory, "continues in the next page at", (access.address / 4096 + 1) * 4096)
+      })
+      + [dump_outcome_words(followed.outcome, access)]
+
+  spanned = span.through_dump(memory, access)
+  var lines = dump_page_lines(opening(access), access.address, spanned.first)
+  if spanned.second is some(walked) {
+    lines.append(dump_page_lines(continuation, span.next_page(access).address, walked))
   }
 
-  claim result.lines[result.lines.size - 1] == dump_outcome_words(outcome, access)
-
-  walked = memory.walk(access)
-  var lines = directory_lines(access, walked.directory)
-  if walked.page_table is some(reading) { lines.push(dump_table_line(reading)) }
-  lines.push(dump_outcome_line(walked.outcome, access))
-  Answer { lines, is_decided: walked.outcome is :decided(_) }
+  lines.push(dump_outcome_line(spanned.outcome, access))
+  Answer { lines, is_decided: spanned.outcome is :decided(_) }
 }
 
-// The directory's word also decides how the address splits, so this returns the access's line too.
-fn directory_lines(access: Access, reading: Reading) -> List<Text> {
+fn dump_page_lines(lead: Str, address: Address, walked: dump.Walk) -> List<Text> {
+  var lines = directory_lines(lead, address, walked.directory)
+  if walked.page_table is some(reading) { lines.push(dump_table_line(reading)) }
+  lines
+}
+
+// The directory's word also decides how the address splits, so this returns the address's line too.
+fn directory_lines(lead: Str, address: Address, reading: Reading) -> List<Text> {
   claim result.size == 2
-  claim result[0] == dump_access_words(access, reading.word)
+  claim result[0] == dump_address_words(lead, address, reading.word)
   claim result[1] == dump_directory_words(reading.frame, reading.index, reading.word)
 
   if reading.word is some(word) and dump.maps_large_page(word) {
     page = Entry { ..dump.decode(word), frame: dump.large_page_frame(word) }
     return [
-      "{access_start(access)}, offset {hex.large_offset(dump.large_offset(access.address))}",
+      "{address_start(lead, address)}, offset {hex.large_offset(dump.large_offset(address))}",
       directory_line(reading.index, "{describe(page, "4 MB page frame")} {source(word, reading)}"),
     ]
   }
 
-  [access_line(access), directory_line(reading.index, describe_word(reading, "table frame"))]
+  [
+    address_line(lead, address),
+    directory_line(reading.index, describe_word(reading, "table frame")),
+  ]
 }
 
 fn dump_table_line(reading: Reading) -> Text {
@@ -92,15 +101,29 @@ spec fn leads_to_table(known: Word?) -> Bool {
 
 spec fn is_large(word: Word) -> Bool { dump.entry_of(word).is_present and dump.has_bit_7(word) }
 
-spec fn dump_access_words(access: Access, first: Word?) -> [u8] {
-  address = access.address
-  start = "{access_words(access)} of {hex.address(address)}: ".bytes
-    + "directory index {hex.index(address / 0x40_0000)}, "
-  if first is some(word) and is_large(word) {
-    return start + "offset {hex.large_offset(address % 0x40_0000)}"
+spec fn dump_page_words(memory: Dump, lead: [u8], address: Address) -> [[u8]] {
+  first = dump.selected_directory_word(memory, address)
+  second = dump.selected_table_word(memory, address)
+  top = [
+    dump_address_words(lead, address, first),
+    dump_directory_words(memory.directory_frame, address / 0x40_0000, first),
+  ]
+
+  if first is some(parent) and leads_to_table(first) {
+    return top + [dump_table_words(parent / 4096, address / 4096 % 1024, second)]
   }
 
-  start + "table index {hex.index(address / 4096 % 1024)}, offset {hex.offset(address % 4096)}"
+  top
+}
+
+spec fn dump_address_words(lead: [u8], address: Address, first: Word?) -> [u8] {
+  if first is some(word) and is_large(word) {
+    return lead
+      + " {hex.address(address)}: directory index {hex.index(address / 0x40_0000)}, "
+      + "offset {hex.large_offset(address % 0x40_0000)}"
+  }
+
+  address_words(lead, address)
 }
 
 spec fn dump_directory_words(frame: paging.Frame, index: paging.Index, known: Word?) -> [u8] {
@@ -138,15 +161,11 @@ spec fn source_words(frame: paging.Frame, index: paging.Index, word: Word) -> [u
 
 spec fn dump_outcome_words(outcome: dump.Outcome, access: Access) -> [u8] {
   match outcome {
-    :decided(:physical(address)) => "physical address {hex.address(address)}"
-    :decided(:one_range(range)) => "physical addresses ".bytes + range_words(range)
-    :decided(:two_ranges(head, tail)) =>
-      "physical addresses ".bytes + range_words(head) + ", then " + range_words(tail)
-    :decided(:fault(address, level, cause)) => "page fault at {hex.address(address)}, ".bytes
-      + (if level == :directory { "directory level: " } else { "page table level: " })
-      + cause_words(cause)
-      + ", error code "
-      + code_words(access, cause != :not_present)
+    :decided(decided) => if decided is :fault(_, _, cause) {
+      outcome_words(decided) + ", error code " + code_words(access, cause != :not_present)
+    } else {
+      outcome_words(decided)
+    }
     :unknown_word(address) => "can't tell: the word at {hex.address(address)} isn't in the dump"
     :depends_on_processor => "can't tell: the 4 MB entry has some of bits 21 to 13 set"
   }
