@@ -13,12 +13,34 @@ test "an access is a kernel read unless it says otherwise" {
 test "any access reads back as it was typed" (access: Access) {
   kind = if access.is_write { "w" } else { "r" }
   mode = if access.is_user { "user" } else { "kernel" }
-  expect parse("{kind} {mode} 0x{access.address.hex(1)}") == :walk(Access { ..access, size: 1 })
+  line = "{kind} {mode} 0x{access.address.hex(1)}"
+  expect parse(line) == :walk(Access { ..access, size: 1 })
+  expect parse("{line} size={access.size}") == :walk(access)
 }
 
 test "an address has at most 32 bits" {
   expect parse("0xffffffff") is :walk(Access { address: 0xffff_ffff, .. })
   expect parse(each("0x100000000", "0x10000000000000000", "0x", "0xg")) fails :bad_address
+}
+
+test "a size comes anywhere, in either case, and needn't divide the address" {
+  size = each(1, 2, 4, 8, 16)
+  line = each("size={size} w 0x123", "w SIZE={size} 0x123", "w 0x123 Size={size}")
+  expect parse(line) == :walk(Access { address: 0x123, is_write: true, is_user: false, size })
+}
+
+test "a size is written just so, and only once" {
+  written = each("", "0", "3", "32", "04", "0x4", "+4", "4.0", "4b", "160", "=4")
+  expect parse("size={written} 0x1") fails :bad_size
+  expect parse("size=1 size={each(1, 4)} 0x1") fails :two_sizes
+  expect parse(each("size 0x1", "size = 4 0x1", "size4 0x1")) fails :unknown_word
+}
+
+test "an access may end at the last address, but not run past it" {
+  size = each(2, 4, 8, 16)
+  last_start = 0x1_0000_0000 - size
+  expect parse("size={size} 0x{last_start.hex(8)}") is :walk(_)
+  expect parse("size={size} 0x{(last_start + 1).hex(8)}") fails :past_end
 }
 
 test "an unclear line is refused" {

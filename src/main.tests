@@ -623,3 +623,98 @@ test "a pasted word that doesn't have eight digits is a mistake" with scenarios 
     )
   })
 }
+
+fn sample_answer(input: Str) -> Text {
+  run = run_command("", input: input)
+  expect run.exit_code == 0 and run.stderr == ""
+  run.stdout.trim_suffix("\n")
+}
+
+test "a sized access gives its size, and its first and last physical addresses" with scenarios {
+  with_tool(() => {
+    expect sample_answer("w user size=4 0x08049120") == """
+      user write of 4 bytes at 0x08049120: directory index 0x020, table index 0x049, offset 0x120
+        directory[0x020]      present, writable, user, table frame 0x00101
+        table 0x00101[0x049]  present, writable, user, page frame 0x12341
+      physical addresses 0x12341120 to 0x12341123
+      """
+
+    unaligned = sample_answer("0xc0101233 SIZE=16")
+    expect unaligned.starts_with("kernel read of 16 bytes at 0xc0101233:")
+    expect unaligned.ends_with("\nphysical addresses 0x00401233 to 0x00401242")
+    expect sample_answer("size=1 w user 0x08049120") == sample_answer("w user 0x08049120")
+    expect pasted_answer("w size=8 0xc0100120") == """
+      kernel write of 8 bytes at 0xc0100120: directory index 0x300, offset 0x100120
+        directory[0x300]      present, writable, kernel only, 4 MB page frame 0x00000 (0x000001e3 at 0x00100c00)
+      physical addresses 0x00100120 to 0x00100127
+      """
+  })
+}
+
+test "a sized access's fault or can't tell keeps its wording and exit code" with scenarios {
+  with_tool(() => {
+    expect sample_answer("w user 0x0804a120 size=8") == """
+      user write of 8 bytes at 0x0804a120: directory index 0x020, table index 0x04a, offset 0x120
+        directory[0x020]      present, writable, user, table frame 0x00101
+        table 0x00101[0x04a]  present, read-only, user, page frame 0x12342
+      page fault at 0x0804a120, page table level: write denied (W is clear)
+      """
+    expect pasted_answer("r user size=2 0x0804b010").ends_with(
+      "\npage fault at 0x0804b010, page table level: not present (P is clear), error code 0x4"
+    )
+    expect pasted_answer("size=4 0x40000000", exit_code: 1)
+      .ends_with("\ncan't tell: the word at 0x00100400 isn't in the dump")
+  })
+}
+
+test "an access that runs over its page's end is answered from both pages" with scenarios {
+  with_tool(() => {
+    expect sample_answer("w user size=4 0x08049ffe") == """
+      user write of 4 bytes at 0x08049ffe: directory index 0x020, table index 0x049, offset 0xffe
+        directory[0x020]      present, writable, user, table frame 0x00101
+        table 0x00101[0x049]  present, writable, user, page frame 0x12341
+      continues in the next page at 0x0804a000: directory index 0x020, table index 0x04a, offset 0x000
+        directory[0x020]      present, writable, user, table frame 0x00101
+        table 0x00101[0x04a]  present, read-only, user, page frame 0x12342
+      page fault at 0x08049ffe, page table level: write denied (W is clear)
+      """
+    expect sample_answer("r user size=4 0x08049ffe")
+      .ends_with("\nphysical addresses 0x12341ffe to 0x12342001")
+    expect run_on(table_text.sample.replace("0x12342", "0x00777"), "size=4 0x08049ffe").stdout
+      .ends_with("\nphysical addresses 0x12341ffe to 0x12341fff, then 0x00777000 to 0x00777001\n")
+    expect pasted_answer("size=2 0x08000fff", exit_code: 1)
+      .ends_with("\ncan't tell: the word at 0x00101004 isn't in the dump")
+  })
+}
+
+test "a size that's refused gets a reason that fits, and the run goes on" with scenarios {
+  refusals: List<(Str, commands.Problem)> = [
+    ("size=3 0x08049120", :bad_size),
+    ("size=0 0x08049120", :bad_size),
+    ("size=32 0x08049120", :bad_size),
+    ("size=0x4 0x08049120", :bad_size),
+    ("size=04 0x08049120", :bad_size),
+    ("size= 0x08049120", :bad_size),
+    ("size=4 size=4 0x08049120", :two_sizes),
+    ("size=4", :no_address),
+    ("size=4 0xfffffffd", :past_end),
+  ]
+
+  with_tool(() => {
+    for (line, problem) in refusals {
+      expect run_command("", input: "{line}\nw user 0x0804a123\n") == CommandResult {
+        exit_code: 1,
+        stdout: spec_example,
+        stderr: "pagewalk: {problem.message}\n",
+      }
+    }
+  })
+}
+
+test "at the prompt, help shows the size, and an access can have one" with scenarios {
+  with_tool(() => {
+    tool = start_at_terminal("mine")
+    expect screen(tool).contains("size=N")
+    press(tool, "size=2 0x1\r", "physical addresses 0xabcde001 to 0xabcde002\nwalk>")
+  })
+}

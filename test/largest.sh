@@ -25,6 +25,18 @@ EDITOR='echo "# edited" >>' "$PROGRAM" table < typed > out
 grep -q '^Loaded 1,024 directory entries and 1,024 page tables' out
 grep '^physical' out | cmp - expected
 
+# An access that runs over a page's end goes on in the frame below.
+awk 'BEGIN {
+  for (page = 0; page < 1048575; page += 11) printf "w user size=16 0x%xffc\n", page
+}' > typed
+awk 'BEGIN {
+  for (f = 1048575; f > 0; f -= 11)
+    printf "physical addresses 0x%05xffc to 0x%05xfff, then 0x%05x000 to 0x%05x00b\n", f, f, f - 1, f - 1
+}' > expected
+
+"$PROGRAM" table < typed > out
+grep '^physical' out | cmp - expected
+
 # At a terminal, all of the edited table is kept.
 if script --version 2>&1 | grep -q util-linux; then
   mkdir kept
