@@ -74,6 +74,7 @@ pub fn walk(tables: Tables, access: Access) -> Walk {
   spec second = selected_table_entry(tables, access.address)
 
   claim never panics
+  claim result.outcome is :physical(_) | :fault(_, _, _)
 
   // An access succeeds exactly when both levels allow it.
   claim (result.outcome is :physical(_)) == (allows(first, access) and allows(second, access))

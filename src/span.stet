@@ -8,6 +8,36 @@ pub data TableSpan { first: paging.Walk, second: paging.Walk? = none, outcome: O
 pub data DumpSpan { first: dump.Walk, second: dump.Walk? = none, outcome: dump.Outcome }
 
 pub fn through_tables(tables: Tables, access: Access) -> TableSpan {
+  spec room = 4096 - access.address % 4096
+
+  claim never panics
+  claim result.first == paging.walk(tables, access)
+  claim result.second
+    == if result.first.outcome is :physical(_) and access.size > room {
+      some(paging.walk(tables, byte_of(access, room)))
+    } else {
+      none
+    }
+
+  claim if access.size == 1 { result.outcome == result.first.outcome }
+
+  // An access succeeds exactly when each of its bytes would, and each lands where it would alone.
+  claim is_success(result.outcome) == all_land(tables, access, access.size)
+  claim if is_success(result.outcome) {
+    has_shape(result.outcome, access.size) and every at in 0..access.size {
+      paging.walk(tables, byte_of(access, at)).outcome is :physical(physical)
+        and physical == place_of(result.outcome, at)
+    }
+  }
+
+  // A fault has the address that was typed, and the level and cause of the first byte to fail.
+  claim every at in 0..access.size {
+    if all_land(tables, access, at)
+        and paging.walk(tables, byte_of(access, at)).outcome is :fault(_, level, cause) {
+      result.outcome == :fault(access.address, level, cause)
+    }
+  }
+
   first = paging.walk(tables, access)
   :physical(start) = first.outcome else return TableSpan { first, outcome: first.outcome }
   if not runs_over(access, is_large: false) {
@@ -19,10 +49,55 @@ pub fn through_tables(tables: Tables, access: Access) -> TableSpan {
 }
 
 pub fn through_dump(memory: Dump, access: Access) -> DumpSpan {
+  spec is_large =
+    dump.selected_directory_word(memory, access.address) is some(word) and dump.has_bit_7(word)
+  spec room = if is_large {
+    0x40_0000 - access.address % 0x40_0000
+  } else {
+    4096 - access.address % 4096
+  }
+
+  claim never panics
+  claim result.first == memory.walk(access)
+  claim result.second
+    == if result.first.outcome is :decided(:physical(_)) and access.size > room {
+      some(memory.walk(byte_of(access, room)))
+    } else {
+      none
+    }
+
+  claim if access.size == 1 { result.outcome == result.first.outcome }
+
+  // An access succeeds exactly when each of its bytes would, and each lands where it would alone.
+  claim (result.outcome is :decided(outcome) and is_success(outcome))
+    == all_land_in_dump(memory, access, access.size)
+  claim if result.outcome is :decided(outcome) and is_success(outcome) {
+    has_shape(outcome, access.size) and every at in 0..access.size {
+      dump.right_outcome(memory, byte_of(access, at)) is :decided(:physical(physical))
+        and physical == place_of(outcome, at)
+    }
+  }
+
+  // Otherwise the first byte that doesn't land decides, and a fault has the address that was typed.
+  claim every at in 0..access.size {
+    if all_land_in_dump(memory, access, at) {
+      match dump.right_outcome(memory, byte_of(access, at)) {
+        :decided(:fault(_, level, cause)) =>
+          result.outcome == :decided(:fault(access.address, level, cause))
+        :decided(_) => true
+        undecided => result.outcome == undecided
+      }
+    }
+  }
+
   first = memory.walk(access)
   :decided(:physical(start)) = first.outcome else return DumpSpan { first, outcome: first.outcome }
   if not runs_over(access, is_large: first.page_table is none) {
     return DumpSpan { first, outcome: :decided(in_one_page(access, start)) }
+  }
+
+  prove every at in 0..access.size {
+    if at < room { follows(memory, access, 0, at) } else { follows(memory, access, room, at) }
   }
 
   second = memory.walk(next_page(access))
@@ -56,5 +131,94 @@ fn in_two_pages(access: Access, start: Address, second: Outcome) -> Outcome {
     :one_range(Range { first: head.first, last: tail.last })
   } else {
     :two_ranges(head, tail)
+  }
+}
+
+// The terms that the claims use. They speak of single bytes, and share no code with the above.
+
+spec fn byte_of(access: Access, at: Int) -> Access {
+  require 0 <= at < access.size
+
+  Access { address: access.address + at, is_write: access.is_write, is_user: access.is_user }
+}
+
+spec fn all_land(tables: Tables, access: Access, count: Int) -> Bool {
+  require count <= access.size
+
+  every at in 0..count {
+    paging.allows(paging.selected_directory_entry(tables, access.address + at), access)
+      and paging.allows(paging.selected_table_entry(tables, access.address + at), access)
+  }
+}
+
+spec fn all_land_in_dump(memory: Dump, access: Access, count: Int) -> Bool {
+  require count <= access.size
+
+  every at in 0..count {
+    dump.right_outcome(memory, byte_of(access, at)) is :decided(:physical(_))
+  }
+}
+
+// If the byte at `from` lands, the one at `at` lands just as far beyond it as it was.
+spec fn follows(memory: Dump, access: Access, from: Int, at: Int) -> Bool {
+  require 0 <= from <= at < access.size
+
+  if dump.right_outcome(memory, byte_of(access, from)) is :decided(:physical(start)) {
+    dump.right_outcome(memory, byte_of(access, at)) is :decided(:physical(physical))
+      and physical == start + at - from
+  } else {
+    true
+  }
+}
+
+spec fn is_success(outcome: Outcome) -> Bool { outcome is not :fault(_, _, _) }
+
+spec fn size_of(range: Range) -> Int { range.last - range.first + 1 }
+
+// There's one address for each byte, and bytes that lie together are in one range.
+spec fn has_shape(outcome: Outcome, size: Int) -> Bool {
+  match outcome {
+    :physical(_) => size == 1
+    :one_range(range) => size > 1 and size_of(range) == size
+    :two_ranges(head, tail) => size_of(head) > 0
+      and size_of(tail) > 0
+      and size_of(head) + size_of(tail) == size
+      and tail.first != head.last + 1
+    :fault(_, _, _) => false
+  }
+}
+
+// Returns the physical address that an outcome gives for the byte at this position.
+spec fn place_of(outcome: Outcome, at: Int) -> Int? {
+  match outcome {
+    :physical(address) => address
+    :one_range(range) => range.first + at
+    :two_ranges(head, tail) => if at < size_of(head) {
+      head.first + at
+    } else {
+      tail.first + at - size_of(head)
+    }
+    :fault(_, _, _) => none
+  }
+}
+
+// Whatever the rest of memory holds, pasting it wouldn't change where a byte lands, or a fault.
+pub proof fn ignores_what_was_not_pasted(part: Dump, whole: Dump, access: Access) {
+  require part.directory_frame == whole.directory_frame
+  require every frame: paging.Frame, index: paging.Index {
+    if dump.known_word(part, frame, index) is some(word) {
+      dump.known_word(whole, frame, index) == word
+    }
+  }
+
+  claim if through_dump(part, access).outcome is :decided(_) {
+    through_dump(whole, access) == through_dump(part, access)
+  }
+}
+
+// Nobody is sent to dump a word that they've already given, for either page.
+pub proof fn asks_only_for_what_is_missing(memory: Dump, access: Access) {
+  claim if through_dump(memory, access).outcome is :unknown_word(address) {
+    address % 4 == 0 and dump.known_word(memory, address / 4096, address % 4096 / 4) is none
   }
 }

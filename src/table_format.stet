@@ -191,3 +191,9 @@ proof fn stays_written(lines: [Str], at: Int) {
 
   if at < lines.size - 1 { stays_written(lines[..lines.size - 1], at) }
 }
+
+// However a word is cut short, what's left of it isn't read as a number.
+pub proof fn refuses_a_cut_word(whole: Str, cut: Str) {
+  require whole.starts_with(cut) and cut.size < whole.size
+  claim if parse_word(whole) succeeds { parse_word(cut) fails }
+}
