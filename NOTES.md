@@ -24,16 +24,15 @@
 
 ## Other rules
 - A kernel write to a read-only page faults, as on an x86 with CR0.WP set.
-- A size is `size=1`, `2`, `4`, `8` or `16`, written just so, and given at most once. `size=1` is the same as no size.
-- An access that runs over the end of its page gets a second walk, unless the first ends in a fault or "can't tell". Its bytes are given as one range if they lie together in physical memory, and otherwise as two.
-- An access whose last byte would lie past 0xffffffff is refused.
+- A second size is refused, even if both agree. `size=1` is the same as no size.
+- If an access's first page gives a fault or "can't tell", that's the answer, whatever the next page would give.
 - An entry that denies both the write and the user reports both. When the two levels deny different things, only the directory's cause is reported.
 - Without `cr3`, a frame that has no table written for it has nothing present, and the walk says that the table is missing. With `cr3`, its words are unknown unless rows give them.
 - With `cr3`, an entry that isn't present shows only that, its word and where that lies. A walk that needs an unknown word stops there, even if the directory denies the access.
 - With `cr3`, the "Loaded" line counts the entries and words that are given, and the frames that have a heading or a word.
 - With `cr3`, `table FRAME` for CR3's frame is the same heading as `directory`.
-- A row's word has exactly eight digits after its 0x. A row needs a space after its colon. A word that's given twice is a mistake even if both agree.
-- Without `cr3`, a row that's written correctly is a mistake whose reason asks for `cr3`, even if that line comes later. If only the length of a word is wrong, the reason asks for eight digits first.
+- A row needs a space after its colon. A word that's given twice is a mistake even if both agree.
+- Without `cr3`, a row that's written correctly is a mistake whose reason asks for `cr3`, even if that line comes later. If a word after its 0x isn't eight digits, the reason asks for those first.
 - The editor opens at the start only if standard input is a terminal and no FILE is given. With no editor set, the run goes on with the table that it has.
 - A table's first mistake is reported with its line. A repeated directory, table or index is a mistake. So is a carriage return between two parts of a line, since editors differ on whether it ends the line.
 - After an edit with a mistake, addresses are refused until it's fixed, and `edit` reopens the text as it was saved.
