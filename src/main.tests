@@ -331,6 +331,25 @@ test "leaving keeps the edited table, and the next run can go on with it" with s
   })
 }
 
+fn kept_line(path: Str) -> Text {
+  "Your table is in {path}. Give that as FILE to go on with it."
+}
+
+test "an edit is kept and named before the prompt, so no signal can lose it" with scenarios {
+  with_tool(["EDITOR=fake", "TERM={each("xterm", "dumb")}"], () => {
+    fake_editor.plan(Visit { saves: sample_with("PWU") })
+    tool = start_at_terminal("")
+    expect temporary_files().size == 1
+    path = copy temporary_files()[0]
+    expect tool.stderr().starts_with("{kept_line(path)}\n")
+    expect tool.stdout().starts_with("Loaded 4 directory entries and 4 page tables.\n")
+
+    tool.signal(each(:hup, :term, :kill, :quit))
+    expect tool.wait_for_exit(10s) is not none
+    expect temporary_files() == [path] and read_file(path) == sample_with("PWU")
+  })
+}
+
 test "a table that's changed back isn't kept" with scenarios {
   with_editor(() => {
     write_file("copy", table_text.sample)
