@@ -3,7 +3,12 @@ import io
 import server/scenarios { main_host }
 
 // What happens in one run of the editor, in this order.
-pub data Visit { saves: Text? = none, removes_file: Bool = false, exit_code: u8 = 0 }
+pub data Visit {
+  saves: Text? = none,
+  removes_file: Bool = false,
+  fills_disk: Bool = false,
+  exit_code: u8 = 0,
+}
 
 // A test plans each visit with `answer_next`. An editor that's opened without one fails the test.
 pub port Writer {
@@ -35,5 +40,6 @@ fn visit_file(file: Path) -> u8 {
     Writer.visit(io.read_text(file), Terminal.is_terminal(:input), Terminal.is_terminal(:output))
   if visit.saves is some(text) { io.save(file, text) }
   if visit.removes_file { io.remove(file) }
+  if visit.fills_disk { main_host().set_disk_fault(:full) }
   visit.exit_code
 }
