@@ -21,6 +21,8 @@
 14. An access without a size gets the same answer as it did before sizes, from any text that's still accepted.
 15. A word that was cut short is never read as a number.
 16. Rules 1 to 4 hold for each page that my access touches, in order. So it succeeds only if every one of its bytes would, and each byte lands where it would by itself.
+17. However a run at a terminal ends, a changed table that I saved before the last prompt is in the file that I was told of, unless I was told that it couldn't be written.
+18. No file is replaced or removed but the one that this run keeps its table in.
 
 ## Other rules
 - A kernel write to a read-only page faults, as on an x86 with CR0.WP set.
@@ -40,7 +42,9 @@
 - When an editor ends well and leaves the text exactly as it was, "The table is unchanged" takes the place of the "Loaded" line, on standard output. That isn't an error. A mistake in the text is pointed out after it.
 - Bytes that aren't UTF-8, from the editor or a FILE, are read as U+FFFD. That's a mistake outside a comment. In a comment, it's what the next `edit` shows, and what a kept table has.
 - If the editor fails, the table is unchanged. Anything that it had saved stays in a temporary file, whose name is printed.
-- A run whose input is a terminal keeps its table as it ends, even with an error at the prompt, if the text differs from the one that it began with. The file is new, is in the temporary folder and is private to the user. Its name goes to standard error. If it can't be written, the reason and then the text go there instead.
+- A table is kept, and its file named on standard error, before the edit's "Loaded" line or complaint. The file is named again as the run ends, even with an error at the prompt. An edit that changes nothing neither writes nor names it.
+- The kept file has one name for the whole run, even if it's removed and written again. But once someone changes it, or puts anything else at that name, that's left alone and the table gets a new name.
+- If an edit can't be kept, the file stays as the edit before left it. If the file can't be removed, the reason is printed and the run goes on.
 - The editor uses the terminal even if addresses are piped in or answers are sent elsewhere. Piped addresses after `edit` are answered when it ends. With no terminal, `edit` first waits for the end of the input.
 - Case doesn't matter, and an access's words may come in any order. `read`, `write`, `supervisor`, `?` and `exit` are accepted too.
 - History lasts for one run. It keeps mistyped lines, so that they can be corrected, but not `edit` or `help`. A paste of several lines is kept whole, as one entry. A dumb terminal has no history.

@@ -40,6 +40,9 @@ fn visit_file(file: Path) -> u8 {
     Writer.visit(io.read_text(file), Terminal.is_terminal(:input), Terminal.is_terminal(:output))
   if visit.saves is some(text) { io.save(file, text) }
   if visit.removes_file { io.remove(file) }
-  if visit.fills_disk { main_host().set_disk_fault(:full) }
+  if visit.fills_disk {
+    main_host().edit_disk(disk => { disk.fullness = :full })
+  }
+
   visit.exit_code
 }

@@ -12,6 +12,8 @@ import ./session { Session }
 const prompt_label = "walk> "
 
 pub fn run_prompt(edit session: Session, interrupts: sockets.SignalQueue) {
+  claim session.first_text() == (old session).first_text()
+
   var line_editor = prompt.Input.new(prompt_label, [])
   loop {
     answer = terminal.prompt(screen => with screen_io.ScreenIo = screen {

@@ -1,26 +1,147 @@
-// Leaves the user with a table's text when the run that holds it ends.
+// Keeps a changed table in one private file, so that it outlives the run however that ends.
 import codec
+import file_details
 import io
 
-// Returns false if the text had to be printed, because no file could be written.
-pub fn keep(text: Str) -> Bool {
-  claim result == (io.save_new_private(data: text.bytes) returned _)
-  claim result or Stderr.write(text.bytes) called
+pub type Keeper {
+  pub readonly first_text: Text,
+  path: Path,
+  written: io.Stat? = none,  // the file as this run last saved it
+}
 
-  // Other users may share the folder, so the name can't be guessed.
-  path: Path = "{io.temp_folder()}/pagewalk-{codec.hex(Random.bytes(6))}.txt"
-  io.save_new_private(path, text) catch e {
-    io.print_error("pagewalk: couldn't keep your table: {e}. Here is its text:")
-    print_exactly(text)
-    return false
+// It writes nothing yet.
+pub fn Keeper.new(first_text: Str) -> Keeper { Keeper { first_text, path: new_path() } }
+
+// Other users may share the folder, so the name can't be guessed.
+fn new_path() -> Path {
+  "{io.temp_folder()}/pagewalk-{codec.hex(Random.bytes(6))}.txt"
+}
+
+// Brings the file up to date with an edit. The text that the run began with needs none.
+pub fn Keeper.keep(edit self, text: Str) {
+  // A changed text is in the file that's named, or else the user is told that it isn't.
+  claim before announce(path) { was_saved(path, text) }
+  claim text == old @first_text or announce called or (Keeper.save failed and io.print_error called)
+  claim if text == old @first_text {
+    Keeper.discard called and Keeper.save never called
+  } else {
+    Keeper.discard never called
   }
 
-  io.print_error("Your table is in {path}. Give that as FILE to go on with it.")
+  if text == @first_text {
+    @discard() catch e {
+      io.print_error("pagewalk: couldn't remove your earlier table: {e}")
+    }
+
+    return
+  }
+
+  @save(text) catch e {
+    io.print_error("pagewalk: couldn't keep your table: {e}")
+    return
+  }
+
+  announce(@path)
+}
+
+// Names the file as the run ends, once it's sure to have the text. Returns false if the text had to
+// be printed, because no file could be written.
+pub fn Keeper.hand_over(edit self, text: Str) -> Bool {
+  claim result == (was_saved(@path, text) or Keeper.holds(text: text) returned true)
+  claim if result { announce(@path) called } else { Stderr.write(text.bytes) called }
+
+  if not @holds(text) {
+    @save(text) catch e {
+      io.print_error("pagewalk: couldn't keep your table: {e}. Here is its text:")
+      print_exactly(text)
+      return false
+    }
+  }
+
+  announce(@path)
   true
+}
+
+// A file that can't be read is no use to the user either.
+fn Keeper.holds(self, text: Str) -> Bool {
+  claim if result { io.read(@path) returned text.bytes }
+
+  (@occupant() is :own_file and io.read(@path) == text.bytes) catch _ { false }
+}
+
+fn Keeper.save(edit self, text: Str) {
+  claim never uses files except [files.read, io.save_private, io.save_new_private]
+  claim @written == old @written
+    or (was_written(@path, text) and last look_at(@path) returned found and found == @written)
+  claim before io.save_private(path, _) {
+    path == old @path and last Keeper.occupant returned :own_file
+  }
+
+  occupant = @occupant()
+  if occupant is :other_file { @path = new_path() }
+  if occupant is :own_file {
+    io.save_private(@path, text)
+  } else {
+    io.save_new_private(@path, text)
+  }
+
+  @written = look_at(@path)
+}
+
+fn Keeper.discard(edit self) {
+  claim never uses files except [files.read, io.remove]
+  claim if succeeds {
+    (Keeper.occupant returned :own_file) == (io.remove returned _)
+  }
+
+  claim before io.remove(path, _) {
+    path == old @path and last Keeper.occupant returned :own_file
+  }
+
+  if @occupant() is :own_file { io.remove(@path) }
+  @written = none
+}
+
+// The user knows the name, and may have moved the file, changed it or put another in its place.
+type Occupant = nothing | own_file | other_file
+
+fn Keeper.occupant(self) -> Occupant {
+  claim if succeeds and result == :own_file {
+    last look_at(@path) returned some(found) and @written == found
+  }
+
+  found = look_at(@path) else return :nothing
+  if @written == found { :own_file } else { :other_file }
+}
+
+// Unlike io.stat, this doesn't follow a link.
+fn look_at(path: Path) -> io.Stat? {
+  found = try file_details.metadata(path, follow: false)
+  io.Stat {
+    kind: found.kind,
+    size: found.size,
+    modified: found.modified,
+    device: found.device,
+    inode: found.inode,
+  }
+}
+
+fn announce(path: Path) {
+  io.print_error("Your table is in {path}. Give that as FILE to go on with it.")
 }
 
 // io.print_error would escape some characters. If this fails too, there's nowhere left to say so.
 fn print_exactly(text: Str) {
   _ = Stderr.write(text)
   if not text.ends_with("\n") { _ = Stderr.write("\n") }
+}
+
+// The terms that the claims use.
+
+spec fn was_written(path: Path, text: Str) -> Bool {
+  io.save_private(path, text.bytes) returned _ or io.save_new_private(path, text.bytes) returned _
+}
+
+spec fn was_saved(path: Path, text: Str) -> Bool {
+  Keeper.save returned _ and was_written(path, text)
 }

@@ -7,12 +7,12 @@ import sockets
 import user
 import ./commands
 import ./input
-import ./keeping
+import ./keeping { Keeper }
 import ./session { Session }
 import ./table_text
 
-// The program itself only writes files that it has just created, so it never changes FILE.
-claim never uses files except [files.read, user.any_editor, io.save_new_private]
+// The program itself only writes the file that keeps its table.
+claim never uses files except [files.read, user.any_editor, Keeper.save, Keeper.discard]
 
 // Explains how a two-level page table translates each address that you type, or why it faults.
 data Options {
@@ -34,7 +34,7 @@ fn run(options: Options) -> u8 {
     return if session.has_complained or session.has_undecided_answer { 1 } else { 0 }
   }
 
-  // The table is only in memory until it's kept, so Ctrl-C mustn't end the run.
+  // Ctrl-C only drops a line, and mustn't end the run.
   sockets.receive_signals([:int], interrupts => {
     run_at_terminal(edit session, interrupts, opens_editor: options.file is none)
   })
@@ -45,14 +45,14 @@ fn run_at_terminal(
   interrupts: sockets.SignalQueue,
   opens_editor: Bool,
 ) -> u8 {
-  // However the prompt ends, a text that has changed is kept, and one that hasn't isn't.
+  // However the prompt ends, a text that has changed is handed over, and one that hasn't isn't.
   claim if session.text == old session.text {
-    keeping.keep never called
+    Keeper.hand_over never called
   } else {
-    keeping.keep(session.text) called
+    Keeper.hand_over(text: session.text) called
   }
 
-  first_text = copy session.text
+  session.start_keeping()
   session.point_out_any_mistake()
   if opens_editor { session.edit_table() }
   Console.print(commands.help)
@@ -63,8 +63,7 @@ fn run_at_terminal(
     report("{e}")
   }
 
-  if session.text != first_text and not keeping.keep(session.text) { return 1 }
-  exit_code
+  if session.finish() { exit_code } else { 1 }
 }
 
 fn report(problem: Str) -> u8 {

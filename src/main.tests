@@ -1,8 +1,8 @@
 // These tests run the real main on a simulated machine.
 import extra/tui
 import server/scenarios {
-  CommandResult, HostProcess, becomes_true, read_file, run_command, set_disk_fault, start_command,
-  wait, write_file,
+  CommandResult, HostProcess, becomes_true, read_file, remove_file, run_command, set_disk_fault,
+  start_command, wait, write_file,
 }
 import ./fake_editor { Visit, temporary_files }
 
@@ -162,7 +162,7 @@ test "a dumb terminal gets a plain prompt" with scenarios {
 }
 
 const write_denied = "page fault at 0x0804a123, page table level: write denied (W is clear)\nwalk>"
-const loaded_sample = "Loaded 4 directory entries and 4 page tables, for this run only."
+const loaded_sample = "Loaded 4 directory entries and 4 page tables."
 
 test "edit, a changed bit, Up and Enter give a new answer" with scenarios {
   with_editor(() => {
@@ -199,7 +199,7 @@ test "a mistake at the start isn't answered from the sample, and can be fixed" w
     expect not screen(tool).contains("directory index")
 
     fake_editor.plan(Visit { saves: mine })
-    press(tool, "edit\r", "for this run only.\nwalk>")
+    press(tool, "edit\r", "Loaded 1 directory entry and 1 page table.\nwalk>")
     press(tool, "{up}\r", "physical address 0xabcde001\nwalk>")
     expect fake_editor.opened() == [table_text.sample, broken]
 
@@ -314,9 +314,7 @@ fn leave_and_keep(tool: HostProcess, keys: Str) -> Text {
   tool.type_text(keys)
   expect tool.wait_for_exit(1s) == 0
   [path] = temporary_files() else panic("there isn't exactly one temporary file")
-  expect tool.terminal_output()
-    .trim()
-    .ends_with("Your table is in {path}. Give that as FILE to go on with it.")
+  expect tool.terminal_output().trim().ends_with(kept_line(path))
   copy path
 }
 
@@ -342,7 +340,7 @@ test "an edit is kept and named before the prompt, so no signal can lose it" wit
     expect temporary_files().size == 1
     path = copy temporary_files()[0]
     expect tool.stderr().starts_with("{kept_line(path)}\n")
-    expect tool.stdout().starts_with("Loaded 4 directory entries and 4 page tables.\n")
+    expect tool.stdout().starts_with("{loaded_sample}\n")
 
     tool.signal(each(:hup, :term, :kill, :quit))
     expect tool.wait_for_exit(10s) is not none
@@ -350,32 +348,68 @@ test "an edit is kept and named before the prompt, so no signal can lose it" wit
   })
 }
 
-test "a table that's changed back isn't kept" with scenarios {
+// Starts from a copy of the sample, and saves each of these as its entry 0x04a's bits.
+fn edit_a_copy(edits: [Str]) -> HostProcess {
+  write_file("copy", table_text.sample)
+  tool = start_at_terminal("copy")
+  for bits in edits {
+    fake_editor.plan(Visit { saves: sample_with(bits) })
+    tool.type_text("edit\r")
+    wait(1s)
+  }
+
+  tool
+}
+
+test "one file serves the whole run, and has the last text even with a mistake" with scenarios {
   with_editor(() => {
-    write_file("copy", table_text.sample)
-    tool = start_at_terminal("copy")
-    for bits in ["PWU", "P-U"] {
-      fake_editor.plan(Visit { saves: sample_with(bits) })
-      tool.type_text("edit\r")
-      wait(1s)
+    tool = edit_a_copy(["PWU", "PWX"])
+    path = leave_and_keep(tool, "quit\r")
+    expect tool.stderr().count(kept_line(path)) == 3
+    expect read_file(path) == sample_with("PWX") and read_file("copy") == table_text.sample
+  })
+}
+
+test "a kept file that's been deleted is written again on leaving" with scenarios {
+  with_editor(() => {
+    tool = edit_a_copy(["PWU"])
+    remove_file(temporary_files()[0])
+    expect read_file(leave_and_keep(tool, "quit\r")) == sample_with("PWU")
+    expect read_file("copy") == table_text.sample
+  })
+}
+
+test "a piped edit is for that run only" with scenarios {
+  with_editor(() => {
+    fake_editor.plan(Visit { saves: sample_with("PWU") })
+    expect run_command("", input: "edit\n") == CommandResult {
+      stdout: "Loaded 4 directory entries and 4 page tables, for this run only.\n",
     }
 
+    expect temporary_files().is_empty()
+  })
+}
+
+test "a table that's changed back isn't kept" with scenarios {
+  with_editor(() => {
+    tool = edit_a_copy(["PWU", "P-U"])
+    expect temporary_files().is_empty()
     tool.type_text("quit\r")
     expect tool.wait_for_exit(1s) == 0
-    expect screen(tool).count(loaded_sample) == 2 and not screen(tool).contains("Your table")
+    expect screen(tool).count(loaded_sample) == 2 and screen(tool).count("Your table") == 1
     expect temporary_files().is_empty() and read_file("copy") == table_text.sample
   })
 }
 
 test "a table that can't be kept is printed, after the reason" with scenarios {
   with_editor(() => {
-    fake_editor.plan(Visit { saves: sample_with("PWU") })
+    fake_editor.plan(Visit { saves: sample_with("PWU"), fills_disk: true })
     tool = start_at_terminal("")
-    set_disk_fault(:full)
+    expect screen(tool).contains("the disk is full\n{loaded_sample}")
     tool.type_text("quit\r")
     expect tool.wait_for_exit(1s) == 1
     shown = tool.terminal_output().replace("\r\n", "\n")
-    expect shown.contains("pagewalk: couldn't keep your table: ")
+    expect shown.count("pagewalk: couldn't keep your table: ") == 2
     expect shown.ends_with("the disk is full. Here is its text:\n{sample_with("PWU")}")
   })
 }
@@ -385,6 +419,7 @@ test "a run that ends with an error at the prompt keeps the table too" with scen
     fake_editor.plan(Visit { saves: mine })
     tool = start_command("", has_piped_output: true, has_terminal: true)
     wait(1s)
+    remove_file(temporary_files()[0])
     tool.close_output()
     tool.type_text("\n")
     expect tool.wait_for_exit(1s) == 2
@@ -397,6 +432,7 @@ test "whenever Ctrl-C is pressed after quit, the table is kept" with scenarios {
   with_tool(["EDITOR=fake", "TERM={each("xterm", "dumb")}"], () => {
     fake_editor.plan(Visit { saves: mine })
     tool = start_at_terminal("")
+    remove_file(temporary_files()[0])  // Now quit has to write it again.
     set_disk_fault(:slow(10ms))
     tool.type_text("quit\r")
     wait(1ms + delay)

@@ -6,6 +6,7 @@ import user
 import ./commands
 import ./explain
 import ./hex
+import ./keeping { Keeper }
 import ./paging { Access }
 import ./table_text { Contents, Mistake }
 
@@ -16,6 +17,7 @@ type Loaded = usable(Contents) | broken(Mistake)
 pub type Session {
   pub readonly text: Text,
   loaded: Loaded,
+  keeper: Keeper? = none,  // none if the input is piped
   pub readonly has_complained: Bool = false,
   pub readonly has_undecided_answer: Bool = false,
 }
@@ -34,6 +36,29 @@ pub fn Session.new(text: Str) -> Session {
   claim result.text == text
 
   Session { text, loaded: load(text) }
+}
+
+// From now on, any text but the present one is kept in a file.
+pub fn Session.start_keeping(edit self) {
+  claim @first_text() == @text and @text == old @text
+
+  @keeper = Keeper(@text)
+}
+
+// Returns the text that needs no keeping, or none if this session keeps nothing.
+pub spec fn Session.first_text(self) -> Text? { @keeper?.first_text }
+
+// Returns false if the text has changed, and couldn't be left in a file.
+pub fn Session.finish(edit self) -> Bool {
+  claim @text == old @text
+  claim if (old self).first_text() is some(first) and first != @text {
+    Keeper.hand_over(text: @text) returned result
+  } else {
+    Keeper.hand_over never called and result
+  }
+
+  edit keeper = @keeper else return true
+  @text == keeper.first_text or keeper.hand_over(@text)
 }
 
 fn load(text: Str) -> Loaded {
@@ -56,6 +81,10 @@ pub fn Session.run_line(edit self, line: Str) -> Next {
   }
 
   claim if not user.any_editor returned _ { @text == old @text }
+
+  // The keeper stays for the whole run, and gets each new text before the next line is read.
+  claim @first_text() == (old self).first_text()
+  claim if old @keeper is not none and @text != old @text { Keeper.keep(text: @text) called }
 
   // "edit" opens the editor on that text, and nothing else opens it.
   claim user.any_editor.calls.size == if commands.parse(line) returns :edit_table { 1 } else { 0 }
@@ -129,6 +158,14 @@ pub fn Session.edit_table(edit self) {
 
   claim if not user.any_editor returned _ { @text == old @text }
 
+  claim @first_text() == (old self).first_text()
+
+  // A new text is kept before anything is printed, since a closed pipe would end the run.
+  claim if old @keeper is not none and @text != old @text { Keeper.keep(text: @text) called }
+  claim before Console.print(line) {
+    old @keeper is none or line == unchanged_notice or Keeper.keep returned _
+  }
+
   // The notice is all that's printed for an edit that changed nothing, and no other edit gets it.
   claim every user.any_editor returned edited {
     if edited is :saved(text) and text == old @text {
@@ -167,20 +204,22 @@ fn open_editor(text: Str) -> user.EditResult {
 }
 
 fn Session.replace_text(edit self, text: Str) {
+  if edit @keeper is some(keeper) { keeper.keep(text) }
   @text = text
   @loaded = load(text)
   match @loaded {
-    :usable(contents) => print_loaded(contents)
+    :usable(contents) => print_loaded(contents, is_kept: @keeper is not none)
     :broken(mistake) => @point_out(mistake)
   }
 }
 
-fn print_loaded(contents: Contents) {
+fn print_loaded(contents: Contents, is_kept: Bool) {
   match contents {
     :tables(tables) => {
       directory_size = tables.directory.size.with_noun("directory entry", "directory entries")
       table_count = tables.by_frame.size.with_noun("page table", "page tables")
-      Console.print("Loaded {directory_size} and {table_count}, for this run only.")
+      caveat = if is_kept { "" } else { ", for this run only" }
+      Console.print("Loaded {directory_size} and {table_count}{caveat}.")
     }
     :dump(memory) => {
       entry_count = memory.entry_count().with_noun("entry", "entries")

@@ -1,6 +1,6 @@
 #!/usr/bin/env python3
 # Saves an edit in the built program, $PROGRAM, and then ends the run in ways that it can't refuse.
-import os, signal, sys
+import os, shutil, signal, sys
 
 sys.dont_write_bytecode = True
 from on_terminal import Run
@@ -43,4 +43,18 @@ for term in "dumb", "xterm":
     run = start(term, '"$PROGRAM" 2>&1 | tee log')
     run.type("\x03")
     run.close()
+    run.expect_kept()
+
+# What's put at the kept file's name is left alone, even a link to that file or a copy of it.
+for put in os.symlink, shutil.copy2:
+    run = start("dumb")
+    [name] = os.listdir(run.folder)
+    path = f"{run.folder}/{name}"
+    os.rename(path, "moved")
+    put(os.path.abspath("moved"), path)
+    inode = os.lstat(path).st_ino
+    run.type("quit\r")
+    assert run.exit_code() == 0
+    assert os.lstat(path).st_ino == inode
+    os.remove(path)
     run.expect_kept()

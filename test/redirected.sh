@@ -30,7 +30,7 @@ done
 
 # The editor shows on the terminal, and the file gets just what the program prints.
 echo 'r user 0x0804a123' | "$PROGRAM" | sed s/0x12342/0xabcde/ > answer
-{ echo 'Loaded 4 directory entries and 4 page tables, for this run only.'; echo help | "$PROGRAM"; } |
+{ echo 'Loaded 4 directory entries and 4 page tables.'; echo help | "$PROGRAM"; } |
   cat - answer > expected
 on_terminal '"$PROGRAM" > log' '0xabcde\rr user 0x0804a123\rquit\r'
 grep -q 'new frame?' screen

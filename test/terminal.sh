@@ -104,7 +104,7 @@ on_terminal() {
   test "$code" = "${2:-0}"
 }
 
-kept_file() { sed -n 's/.*Your table is in \(.*\)\. Give that as FILE to go on with it\..*/\1/p' out; }
+kept_file() { sed -n 's/.*Your table is in \(.*\)\. Give that as FILE to go on with it\..*/\1/p' out | uniq; }
 
 on_terminal type_session
 grep -q '0x04a  PWU  0x77777' drafts/*
