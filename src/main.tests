@@ -731,7 +731,7 @@ test "an access that runs over its page's end is answered from both pages" with 
       continues in the next page at 0x0804a000: directory index 0x020, table index 0x04a, offset 0x000
         directory[0x020]      present, writable, user, table frame 0x00101
         table 0x00101[0x04a]  present, read-only, user, page frame 0x12342
-      page fault at 0x08049ffe, page table level: write denied (W is clear)
+      page fault at 0x0804a000, page table level: write denied (W is clear)
       """
     expect sample_answer("r user size=4 0x08049ffe")
       .ends_with("\nphysical addresses 0x12341ffe to 0x12342001")
@@ -739,6 +739,28 @@ test "an access that runs over its page's end is answered from both pages" with 
       .ends_with("\nphysical addresses 0x12341ffe to 0x12341fff, then 0x00777000 to 0x00777001\n")
     expect pasted_answer("size=2 0x08000fff", exit_code: 1)
       .ends_with("\ncan't tell: the word at 0x00101004 isn't in the dump")
+  })
+}
+
+test "a fault gives the address of the first byte that fails" with scenarios {
+  with_tool(() => {
+    expect sample_answer("r user size=4 0x0804affe") == """
+      user read of 4 bytes at 0x0804affe: directory index 0x020, table index 0x04a, offset 0xffe
+        directory[0x020]      present, writable, user, table frame 0x00101
+        table 0x00101[0x04a]  present, read-only, user, page frame 0x12342
+      continues in the next page at 0x0804b000: directory index 0x020, table index 0x04b, offset 0x000
+        directory[0x020]      present, writable, user, table frame 0x00101
+        table 0x00101[0x04b]  not present, writable, user, page frame 0x12343
+      page fault at 0x0804b000, page table level: not present (P is clear)
+      """
+    expect sample_answer("w user size=4 0x0804affe")
+      .ends_with("\npage fault at 0x0804affe, page table level: write denied (W is clear)")
+    expect pasted_answer("w size=4 0xc03ffffe").ends_with(
+      "\npage fault at 0xc0400000, directory level: write denied (W is clear), error code 0x3"
+    )
+    expect pasted_answer("r user size=2 0x0804afff").ends_with(
+      "\npage fault at 0x0804b000, page table level: not present (P is clear), error code 0x4"
+    )
   })
 }
 
@@ -753,6 +775,7 @@ test "a size that's refused gets a reason that fits, and the run goes on" with s
     ("size=4 size=4 0x08049120", :two_sizes),
     ("size=4", :no_address),
     ("size=4 0xfffffffd", :past_end),
+    ("size=4 0xfffffffe", :past_end),
   ]
 
   with_tool(() => {

@@ -38,7 +38,7 @@ test "the bytes past a page's end land in the next page's frame" {
 test "either page can fault, and the first is asked first" {
   access = user_write(0xfff, 2)
   expect through_tables(two_pages("PWU 0x7", "P-U 0x8"), access).outcome
-    == :fault(0xfff, :page_table, :write)
+    == :fault(0x1000, :page_table, :write)
 
   spanned = through_tables(two_pages("PW- 0x7", "--- 0x8"), access)
   expect spanned.second is none and spanned.outcome == :fault(0xfff, :page_table, :user)
@@ -48,7 +48,7 @@ test "the next page can be under another directory entry" {
   tables = "table 0x1\n0x3ff PWU 0x7\ntable 0x2\n0x0 PWU 0x5\ndirectory\n0x0 PWU 0x1\n"
   access = user_write(0x3f_fffc, 8)
   expect through_tables(tables_of(tables), access).outcome
-    == :fault(0x3f_fffc, :directory, :not_present)
+    == :fault(0x40_0000, :directory, :not_present)
   expect through_tables(tables_of(tables + "0x1 PWU 0x2"), access).outcome
     == :two_ranges(range(0x7ffc, 0x7fff), range(0x5000, 0x5003))
 }
