@@ -98,10 +98,7 @@ fn expected_sized(access: Access, answer_for: fn(Access) -> List<Text>) -> List<
       lines.append(answer)
     }
 
-    digits = outcome.strip_prefix("physical address 0x")
-      else return lines + [
-        outcome.replace("fault at {spelled(address, 8)}", "fault at {spelled(access.address, 8)}"),
-      ]
+    digits = outcome.strip_prefix("physical address 0x") else return lines + [outcome]
 
     physical = digits.parse_digits(16) else panic("the address isn't hexadecimal")
     if ranges.last() is some((_, last)) and last + 1 == physical {

@@ -30,11 +30,11 @@ pub fn through_tables(tables: Tables, access: Access) -> TableSpan {
     }
   }
 
-  // A fault has the address that was typed, and the level and cause of the first byte to fail.
+  // A fault has the address, level and cause of the first byte to fail.
   claim every at in 0..access.size {
     if all_land(tables, access, at)
         and paging.walk(tables, byte_of(access, at)).outcome is :fault(_, level, cause) {
-      result.outcome == :fault(access.address, level, cause)
+      result.outcome == :fault(access.address + at, level, cause)
     }
   }
 
@@ -78,12 +78,12 @@ pub fn through_dump(memory: Dump, access: Access) -> DumpSpan {
     }
   }
 
-  // Otherwise the first byte that doesn't land decides, and a fault has the address that was typed.
+  // Otherwise the first byte that doesn't land decides, and a fault has its address.
   claim every at in 0..access.size {
     if all_land_in_dump(memory, access, at) {
       match dump.right_outcome(memory, byte_of(access, at)) {
         :decided(:fault(_, level, cause)) =>
-          result.outcome == :decided(:fault(access.address, level, cause))
+          result.outcome == :decided(:fault(access.address + at, level, cause))
         :decided(_) => true
         undecided => result.outcome == undecided
       }
@@ -199,6 +199,23 @@ spec fn place_of(outcome: Outcome, at: Int) -> Int? {
       tail.first + at - size_of(head)
     }
     :fault(_, _, _) => none
+  }
+}
+
+// Nobody is sent to mend the wrong page: a fault's address is one of the access's bytes, and gives
+// that same fault when it's tried alone.
+pub proof fn fault_repeats_at_its_address(tables: Tables, memory: Dump, access: Access) {
+  spec in_tables = through_tables(tables, access).outcome
+  spec in_dump = through_dump(memory, access).outcome
+
+  claim if in_tables is :fault(address, _, _) {
+    access.address <= address < access.address + access.size
+      and through_tables(tables, byte_of(access, address - access.address)).outcome == in_tables
+  }
+
+  claim if in_dump is :decided(:fault(address, _, _)) {
+    access.address <= address < access.address + access.size
+      and through_dump(memory, byte_of(access, address - access.address)).outcome == in_dump
   }
 }
 
