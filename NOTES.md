@@ -1,15 +1,11 @@
 # Notes
 
-## Open questions
-- **Which address should a fault in an access's second page give?** The ticket doesn't mention an access that runs over the end of its page. Rule 5 says the address that was typed, so the fault's line has that. An x86 would put the second page's first address in CR2, and that one is on the "continues" line above. To have it in the fault's line, rule 5 has to change.
-- **Should an access that runs past 0xffffffff wrap around to 0?** The ticket doesn't say, and processors differ, so it's refused.
-
 ## Rules that must always hold
 1. A successful walk gives me the page frame shifted left 12 bits plus my offset, from the entries that bits 31 to 22 and 21 to 12 select. For a 4 MB page, the frame is the directory entry's with its low ten bits clear, and the offset is bits 21 to 0.
 2. My access succeeds exactly when both levels are present and both allow it. A 4 MB page has only the directory's level. The answer is "can't tell" instead if the walk needs a word that's unknown, or if a 4 MB entry has any of bits 21 to 13 set.
 3. If an entry isn't present, the fault names the first such level, and never blames a permission.
 4. A write or user fault names the first level that denies my access, and the bit that does.
-5. I'm shown the entries that the walk read, and no others, and a fault gives the address that I typed.
+5. I'm shown the entries that the walk read, and no others, and a fault gives the address of the first byte that fails. Tried alone as one byte of the same kind of access, that address gives that same fault.
 6. A walk uses the table just as I last saved it. A mistake in it, or in an address, is pointed out and never guessed at.
 7. A mistake in my table, or an editor that fails, doesn't cost me what I wrote.
 8. Leaving a run at a terminal by `quit`, `exit` or Ctrl-D never costs me what I saved in the editor.

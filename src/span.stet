@@ -121,8 +121,7 @@ fn in_one_page(access: Access, start: Address) -> Outcome {
 }
 
 fn in_two_pages(access: Access, start: Address, second: Outcome) -> Outcome {
-  // A fault gives the address that was typed, whichever page it's in (NOTES.md, rule 5).
-  if second is :fault(_, level, cause) { return :fault(access.address, level, cause) }
+  if second is :fault(_, _, _) { return second }
 
   :physical(next) = second else panic("a walk ends in one address or a fault")
   head = Range { first: start, last: start / 4096 * 4096 + 4095 }
