@@ -290,6 +290,45 @@ test "whenever Ctrl-C is pressed, the run goes on with the table that was saved"
   })
 }
 
+type Keys = address | part_of_line | enter | edit_line | interrupt
+type Pause = Int where 0 <= it <= 40
+type Typing = List<(Keys, Pause)> where it.size <= 12
+
+// The signal can be sent just before the line editor takes the keys, and arrive at any time after.
+test "no run at a terminal is ended by Ctrl-C's signal, or loses its table or history" (
+  typing: Typing,
+  is_dumb: Bool,
+) with scenarios {
+  with_tool(["EDITOR=fake", "TERM={if is_dumb { "dumb" } else { "xterm" }}"], () => {
+    fake_editor.plan(Visit { saves: mine })
+    tool = start_at_terminal("")
+    press(tool, "0x1\r", "physical address 0xabcde001\nwalk>")
+    for (keys, pause) in typing {
+      match keys {
+        :address => tool.type_text("0x2\r")
+        :part_of_line => tool.type_text("w ")
+        :enter => tool.type_text("\r")
+        :edit_line => {
+          fake_editor.plan(Visit {})
+          press(tool, "\r", "walk>")
+          tool.type_text("edit\r")
+        }
+        :interrupt => tool.signal(:int)
+      }
+
+      wait(Duration.from_ms(pause))
+    }
+
+    expect tool.wait_for_exit(10s) is none
+    press(tool, "\r0x3\r", "physical address 0xabcde003\nwalk>")
+    if not is_dumb {
+      press(tool, "{up.repeat(30)}\r", "physical address 0xabcde001\nwalk>")
+    }
+
+    expect read_file(leave_and_keep(tool, "quit\r")) == mine
+  })
+}
+
 test "a file is read even if a comment isn't UTF-8" with scenarios {
   with_tool(() => {
     write_file("latin", concat(["# caf", [u8(0xe9)], "\n", mine]))
