@@ -44,5 +44,5 @@
 - The editor uses the terminal even if addresses are piped in or answers are sent elsewhere. Piped addresses after `edit` are answered when it ends. With no terminal, `edit` first waits for the end of the input.
 - Case doesn't matter, and an access's words may come in any order. `read`, `write`, `supervisor`, `?` and `exit` are accepted too.
 - History lasts for one run. It keeps mistyped lines, so that they can be corrected, but not `edit` or `help`. A paste of several lines is kept whole, as one entry. A dumb terminal has no history.
-- Ctrl-C drops the line that's being typed, and doesn't end a run whose input is a terminal.
+- Ctrl-C drops the line that's being typed, and doesn't end a run whose input is a terminal, except as README.md says. The table and the history stay. The terminal may drop lines that were typed ahead, and output that it hasn't shown yet.
 - A fault is an answer, and exits with 0. If the input is a terminal, the exit code is 1 only when the table can't be kept. With other input, it's 1 if a line was refused, an answer was "can't tell" or an edit went wrong, and 2 for a FILE with a mistake. It's 2 for a bad command line or input that can't be read.

@@ -4,6 +4,7 @@ import screen_io
 import sockets
 import tasks
 import terminal
+import unix
 import user
 import extra/prompt
 import ./commands
@@ -16,9 +17,7 @@ pub fn run_prompt(edit session: Session, interrupts: sockets.SignalQueue) {
 
   var line_editor = prompt.Input.new(prompt_label, [])
   loop {
-    answer = terminal.prompt(screen => with screen_io.ScreenIo = screen {
-      line_editor.read()
-    }) catch terminal.NoTerminal(_) {
+    answer = ask(edit line_editor) catch terminal.NoTerminal(_) {
       run_plain_prompt(edit session, interrupts)
       return
     }
@@ -36,6 +35,25 @@ pub fn run_prompt(edit session: Session, interrupts: sockets.SignalQueue) {
       :interrupted => {}
       :eof => return
     }
+  }
+}
+
+// Ctrl-C is a key while the line is being edited, but a signal just before and after, and
+// terminal.prompt would end the program for that.
+fn ask(edit line_editor: prompt.Input) -> prompt.LineResult {
+  with Signals = SignalsButCtrlC {} {
+    terminal.prompt(screen => with screen_io.ScreenIo = screen { line_editor.read() })
+  }
+}
+
+// Code that asks to catch Ctrl-C gets only its other signals, so that one stays with main's queue.
+type SignalsButCtrlC {}
+
+SignalsButCtrlC is Signals {
+  forward open_queue, release, received, exit_with_signal
+
+  fn catch(self, these: [unix.SignalKind], mutes: Bool, ms: Int) -> Signals.catch {
+    Signals.catch(these.filter(signal => signal != :int), mutes, ms)
   }
 }
 
