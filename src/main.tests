@@ -718,6 +718,23 @@ test "a pasted word that doesn't have eight digits is a mistake" with scenarios 
   })
 }
 
+test "a row's address needs its 0x or eight digits" with scenarios {
+  with_tool(() => {
+    for address in ["1120", "101120", "0101120"] {
+      run = run_on(pasted.replace("0000000000101120", address), "0x08049120\n")
+      expect run.exit_code == 2 and run.stdout == ""
+      expect run.stderr
+        == "pagewalk: line 5: a row's address needs its 0x or at least eight digits, "
+          + "to show that its front wasn't cut off\n"
+    }
+
+    for address in ["00101120", "000000101120", "0x101120"] {
+      expect run_on(pasted.replace("0000000000101120", address), "0x08049120\n").stdout
+        .ends_with("\nphysical address 0x12341120\n")
+    }
+  })
+}
+
 fn sample_answer(input: Str) -> Text {
   run = run_command("", input: input)
   expect run.exit_code == 0 and run.stderr == ""
