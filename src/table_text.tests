@@ -152,6 +152,24 @@ test "wherever a paste is cut off, each word that's read from it is whole" {
   }
 }
 
+type Width = Int where 1 <= it <= 20
+
+test "wherever a paste begins in a good row, it's refused or the row stays where it was" (
+  place: Address,
+  width: Width,
+  has_0x: Bool,
+  word: Word,
+) {
+  digits = (place / 16 * 16).hex(width)
+  address = if has_0x { "0x{digits}" } else { digits.pad_start(8, '0') }
+  row = "{address}:{" 0x{word.hex(8)}".repeat(4)}"
+  whole = dump_of("cr3 0x0\n{row}")
+  for at in 1..row.size {
+    expect real_reading("cr3 0x0\n{row[at..]}") is :refused(2)
+      or dump_of("cr3 0x0\n{row[at..]}") == whole
+  }
+}
+
 fn written(entries: Entries) -> Text {
   var text = ""
   for index, entry in entries {
