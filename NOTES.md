@@ -15,7 +15,7 @@
 12. With `cr3`, a table gives the same answers written under headings as dumped in full.
 13. A text without `cr3` gets the same answers as it did before dumps could be pasted.
 14. An access without a size gets the same answer as it did before sizes, from any text that's still accepted.
-15. A word that was cut short is never read as a number.
+15. A word that was cut short is never read as a number, and a good row that loses its front is never put at another address.
 16. Rules 1 to 4 hold for each page that my access touches, in order. So it succeeds only if every one of its bytes would, and each byte lands where it would by itself.
 17. However a run at a terminal ends, a changed table that I saved before the last prompt is in the file that I was told of, unless I was told that it couldn't be written.
 18. No file is replaced or removed but the one that this run keeps its table in.
@@ -30,7 +30,7 @@
 - With `cr3`, the "Loaded" line counts the entries and words that are given, and the frames that have a heading or a word.
 - With `cr3`, `table FRAME` for CR3's frame is the same heading as `directory`.
 - A row needs a space after its colon. A word that's given twice is a mistake even if both agree.
-- Without `cr3`, a row that's written correctly is a mistake whose reason asks for `cr3`, even if that line comes later. If a word after its 0x isn't eight digits, the reason asks for those first.
+- Without `cr3`, a row that's written correctly is a mistake whose reason asks for `cr3`, even if that line comes later. If its address is too short, or a word after its 0x isn't eight digits, the reason asks for those digits first.
 - The editor opens at the start only if standard input is a terminal and no FILE is given. With no editor set, the run goes on with the table that it has.
 - A table's first mistake is reported with its line. A repeated directory, table or index is a mistake. So is a carriage return between two parts of a line, since editors differ on whether it ends the line.
 - After an edit with a mistake, addresses are refused until it's fixed, and `edit` reopens the text as it was saved.

@@ -333,7 +333,7 @@ type Few = Int where 0 <= it <= 2
 test "a table gives the same answers under headings as dumped in full" (
   listed: Map<(Few, Few), (Bits, Few)>,
 ) {
-  var headings = "cr3 0x1000\n", rows = "cr3 0x1000\n0:"
+  var headings = "cr3 0x1000\n", rows = "cr3 0x1000\n0x0:"
   for frame in 0..=2 {
     headings.add(if frame == 1 { "directory\n" } else { "table 0x{frame}\n" })
     for index in 0..=2 {

@@ -54,7 +54,7 @@ test "the next page can be under another directory entry" {
 }
 
 test "a 4 MB page is left only at its own end" {
-  memory = dump_of("0: 0x00800087 0x00000087")
+  memory = dump_of("0x0: 0x00800087 0x00000087")
   inside = through_dump(memory, user_write(0xffe, 4))
   expect inside.second is none
   expect inside.outcome == :decided(:one_range(range(0x80_0ffe, 0x80_1001)))
@@ -64,7 +64,8 @@ test "a 4 MB page is left only at its own end" {
 
 test "nothing is decided unless each page that's reached is" {
   access = user_write(0x3f_fffe, 4)
-  expect through_dump(dump_of("0: 0x00000087"), access).outcome == :unknown_word(4)
-  expect through_dump(dump_of("0: 0x00000087 0x00002087"), access).outcome == :depends_on_processor
-  expect through_dump(dump_of("4: 0x00000000"), access).outcome == :unknown_word(0)
+  expect through_dump(dump_of("0x0: 0x00000087"), access).outcome == :unknown_word(4)
+  expect through_dump(dump_of("0x0: 0x00000087 0x00002087"), access).outcome
+    == :depends_on_processor
+  expect through_dump(dump_of("0x4: 0x00000000"), access).outcome == :unknown_word(0)
 }

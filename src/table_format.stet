@@ -24,6 +24,7 @@ spec fn meaning(line: Str) -> Line? {
 }
 
 spec fn row_meaning(address: [u8], words: [[u8]]) -> Row? {
+  if not address.starts_with("0x") and address.size < 8 { return none }
   with_0x = if address.starts_with("0x") { address } else { "0x".bytes + address }
   if not hex.is_number_up_to(with_0x, 0xffff_ffff) { return none }
   start = hex.value_of(with_0x)
@@ -203,5 +204,20 @@ pub proof fn never_moves_a_cut_row(address: Str, cut: Str, words: [Str]) {
   require not address.has('X') and address.ends_with(cut)
   claim if parse_row(address, words) returns whole and parse_row(cut, words) returns rest {
     rest.start == whole.start
+  }
+
+  spec digits = address.trim_prefix("0x").bytes
+  if 8 <= cut.size <= digits.size { drops_only_zeros(digits, digits.size - cut.size, 8) }
+}
+
+// A number that fits in `width` digits is spelled by any end of it that has at least that many.
+proof fn drops_only_zeros(digits: [u8], at: Int, width: Int) {
+  require 0 <= at and 0 <= width <= 8 and width <= digits.size - at
+  claim if value_of_digits(digits, 16) < 1 << (4 * width) {
+    value_of_digits(digits[at..], 16) == value_of_digits(digits, 16)
+  }
+
+  if at < digits.size {
+    drops_only_zeros(digits[..digits.size - 1], at, max(width - 1, 0))
   }
 }

@@ -23,6 +23,7 @@ pub table Problem   | message: Str {
   unknown_in_dump   | "expected a heading, an entry, or a row such as \"0x100080: 0x00101067\", with a space after its colon"
   row_without_cr3   | "a row needs a \"cr3 VALUE\" line at the top of the text, such as \"cr3 0x00100000\""
   bad_row_address   | "a row's address has to be hexadecimal, from 0x00000000 to 0xffffffff"
+  short_row_address | "a row's address needs its 0x or at least eight digits, to show that its front wasn't cut off"
   unaligned_row     | "a row's address has to be a multiple of 4"
   empty_row         | "a row needs at least one word after its address"
   bad_word          | "a word has to be from 0x00000000 to 0xffffffff, with its 0x and exactly eight digits"
@@ -137,12 +138,14 @@ fn parse_line(line: Str, has_cr3: Bool) -> Line {
   }
 }
 
-// A row with a word of the wrong length still looks like one.
+// A row whose address or word has the wrong length still looks like one.
 fn looks_like_row(address: Str, words: [Str]) -> Bool {
   proved require not address.has('X')
 
   _ = parse_row(address, words) catch problem {
-    return problem == :bad_word and words.all(word => word.starts_with("0x"))
+    return problem is :short_row_address | :bad_word
+      and not words.is_empty()
+      and words.all(word => word.starts_with("0x"))
   }
 
   true
@@ -152,6 +155,11 @@ fn parse_row(address: Str, words: [Str]) -> Row {
   proved require not address.has('X')
   claim succeeds == (row_meaning(address, words) is not none)
   claim if succeeds { row_meaning(address, words) == result }
+
+  // Eight digits hold all 32 bits, so a cut that leaves that many has only taken zeros.
+  if address.size < 8 and address.bytes.all(byte => byte.to_digit(16) is not none) {
+    fail Problem.short_row_address
+  }
 
   number = address.trim_prefix("0x").parse_digits(16) else fail Problem.bad_row_address
   start = Address.of(number) else fail Problem.bad_row_address

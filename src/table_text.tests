@@ -87,7 +87,7 @@ test "with cr3, no frame has two headings" {
 }
 
 test "a row's words lie 4 bytes apart, and may run into the next frame" {
-  address = each("0x100ff8", "100FF8", "0X0100ff8", "0000000000100ff8")
+  address = each("0x100ff8", "00100FF8", "0X0100ff8", "0000000000100ff8")
   rows = dump_of(
     "cr3 0x0\n{address}: 0x00000001\t0xFFFFFFFF 0x00000000 # c\r\nfffffffc: 0x00000004"
   ).by_row
@@ -105,7 +105,7 @@ test "a row doesn't end the section above it" {
 }
 
 test "a row's address is one aligned 32-bit number, and is followed by a space" {
-  address = each("", "0x", "0x0x0", "-4", "g0", "0:", "100000000", "10000000000000000")
+  address = each("0x", "0x0x0", "-4", "g0", "0:", "100000000", "10000000000000000")
   expect_mistake("cr3 0x0\n{address}: 0x00000001", 2, :bad_row_address)
   expect_mistake("cr3 0x0\n{each("0x0:0x00000001", "0x0 0x00000001")}", 2, :unknown_in_dump)
 }
@@ -126,12 +126,18 @@ test "a row can't run into a word or a heading's frame that's already given" {
 
 test "without cr3, a row asks for it, and other lines with a colon are mistakes as before" {
   expect_mistake(
-    "directory\n{each("0x0: 0x00000001", "0: 0x00000001 0x00000002")}\ncr3 0x0",
+    "directory\n{each("0x0: 0x00000001", "00000000: 0x00000001 0x00000002")}\ncr3 0x0",
     2,
     :row_without_cr3,
   )
   expect_mistake("directory:", 1, :unknown_line)
-  expect_mistake("directory\n0x020: PWU 0x1", 2, :bad_index)
+  expect_mistake(each("20:", "table: 0x1"), 1, :unknown_line)
+  expect_mistake("directory\n{each("0x020", "20")}: PWU 0x1", 2, :bad_index)
+}
+
+test "a row's address without 0x has at least eight digits, with cr3 or without" {
+  address = each("0", "2").repeat(each(0..8))
+  expect_mistake("{each("cr3 0x0", "directory")}\n{address}: 0x00000001", 2, :short_row_address)
 }
 
 test "a row's word has exactly eight digits, with cr3 or without" {
@@ -219,7 +225,7 @@ fn plain_number(word: Str, limit: Int) -> Int? {
 
 // Returns each word of a row with its address.
 fn plain_row(start: Str, words: [Text]) -> List<(Int, Int)>? {
-  if words.is_empty() { return none }
+  if words.is_empty() or (start.size < 8 and not start.has('x')) { return none }
   var address = try (plain_number(start, 0xffff_ffff) else plain_number("0x{start}", 0xffff_ffff))
   var placed = List<(Int, Int)>()
   for word in words {
@@ -312,7 +318,7 @@ const small =
   "directory\n0x3ff P-U 0xfffff\n0x3fe -W- 0x1 # c\ntable 0x1\n0x3ff PWU 0x2\ntable 0x2\n"
 
 // Here it can also move a row onto another, into a heading's frame or past the end.
-const small_dump = "cr3 0xffff1000\ndirectory\n2ffc: 0x00000001 0xffffffff\n0x1 P-U 0x2\n0x3004: 0x00000000\nfffffff8: 0x00000001 0x00000002\ntable 0x4"
+const small_dump = "cr3 0xffff1000\ndirectory\n00002ffc: 0x00000001 0xffffffff\n0x1 P-U 0x2\n0x3004: 0x00000000\nfffffff8: 0x00000001 0x00000002\ntable 0x4"
 
 test "no slip of one byte is guessed at" {
   text: Str = each(small, small_dump)
