@@ -543,7 +543,7 @@ test "with cr3, a frame that has no heading is unknown, which sets the exit code
           table 0x00001[0x000]  unknown
         can't tell: the word at 0x00001000 isn't in the dump
         kernel read of 0x00400000: directory index 0x001, table index 0x000, offset 0x000
-          directory[0x001]      not present (0x00000000 at 0x00005004)
+          directory[0x001]      not present (no entry is written, so 0x00000000 at 0x00005004)
         page fault at 0x00400000, directory level: not present (P is clear), error code 0x0
 
         """,
@@ -670,9 +670,32 @@ test "an edit can add a heading beside the rows" with scenarios {
       physical address 0x00777abc
       user read of 0x08c02000: directory index 0x023, table index 0x002, offset 0x000
         directory[0x023]      present, writable, user, table frame 0x00103 (0x00103007 at 0x0010008c)
-        table 0x00103[0x002]  not present (0x00000000 at 0x00103008)
+        table 0x00103[0x002]  not present (no entry is written, so 0x00000000 at 0x00103008)
       page fault at 0x08c02000, page table level: not present (P is clear), error code 0x4
       """
+  })
+}
+
+test "an entry that's left out under a heading doesn't pass for a word of the guest's"
+    with scenarios {
+  text = "cr3 0x100000\n0x100080: 0x00101067\ntable 0x00101\n0x049 PWU 0x12341\n0x04b --- 0x0\n"
+  with_tool(() => {
+    expect run_on(text, "0x0804a123") == CommandResult {
+      stdout: """
+        kernel read of 0x0804a123: directory index 0x020, table index 0x04a, offset 0x123
+          directory[0x020]      present, writable, user, table frame 0x00101 (0x00101067 at 0x00100080)
+          table 0x00101[0x04a]  not present (no entry is written, so 0x00000000 at 0x00101128)
+        page fault at 0x0804a123, page table level: not present (P is clear), error code 0x0
+
+        """,
+    }
+
+    expect run_on(text, "0x0804b123").stdout.lines()[2]
+      == "  table 0x00101[0x04b]  not present (0x00000000 at 0x0010112c)"
+    expect run_on("cr3 0x100000\ndirectory", "0x40000000").stdout.lines()[1]
+      == "  directory[0x100]      not present (no entry is written, so 0x00000000 at 0x00100400)"
+    expect pasted_answer("0x08800000").lines()[1]
+      == "  directory[0x022]      not present (0x00000000 at 0x00100088)"
   })
 }
 
