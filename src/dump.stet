@@ -135,6 +135,11 @@ pub spec fn known_word(dump: Dump, frame: Frame, index: Index) -> Word? {
     + (if entry.is_user { 4 } else { 0 })
 }
 
+// The word is known only because its frame has a heading.
+pub spec fn is_left_out(dump: Dump, frame: Frame, index: Index) -> Bool {
+  dump.by_heading.has(frame) and not dump.by_heading[frame].has(index)
+}
+
 pub spec fn selected_directory_word(dump: Dump, address: Address) -> Word? {
   known_word(dump, dump.directory_frame, address / 0x40_0000)
 }

@@ -330,7 +330,13 @@ test "any access through any pasted words is explained as the ticket says" (
 // There are few frames and indexes, so that the tables often lead to each other and to themselves.
 type Few = Int where 0 <= it <= 2
 
-test "a table gives the same answers under headings as dumped in full" (
+fn entry_at(listed: Map<(Few, Few), (Bits, Few)>, frame: Few, index: Int) -> (Bits, Few)? {
+  listed.get((frame, try Few.of(index)))
+}
+
+fn as_left_out(line: Str) -> Text { line.replace("(", "(no entry is written, so ") }
+
+test "a table answers under headings as dumped in full, but shows what's left out" (
   listed: Map<(Few, Few), (Bits, Few)>,
 ) {
   var headings = "cr3 0x1000\n", rows = "cr3 0x1000\n0x0:"
@@ -358,7 +364,17 @@ test "a table gives the same answers under headings as dumped in full" (
       is_user: true,
     }
 
-    expect answer_from(headings, access) == answer_from(rows, access)
+    var expected = answer_from(rows, access)
+    parent = entry_at(listed, 1, place / 4)
+    if parent is none {
+      expected.lines[1] = as_left_out(expected.lines[1])
+    } else if parent is some((bits, frame))
+        and bits.written.has('P')
+        and entry_at(listed, frame, place % 4) is none {
+      expected.lines[2] = as_left_out(expected.lines[2])
+    }
+
+    expect answer_from(headings, access) == expected
   }
 }
 

@@ -38,7 +38,7 @@ fn dump_page_lines(lead: Str, address: Address, walked: dump.Walk) -> List<Text>
 fn directory_lines(lead: Str, address: Address, reading: Reading) -> List<Text> {
   claim result.size == 2
   claim result[0] == dump_address_words(lead, address, reading.word)
-  claim result[1] == dump_directory_words(reading.frame, reading.index, reading.word)
+  claim result[1] == dump_directory_words(reading.frame, reading.index, reading.word, false)
 
   if reading.word is some(word) and dump.maps_large_page(word) {
     page = Entry { ..dump.decode(word), frame: dump.large_page_frame(word) }
@@ -55,13 +55,13 @@ fn directory_lines(lead: Str, address: Address, reading: Reading) -> List<Text> 
 }
 
 fn dump_table_line(reading: Reading) -> Text {
-  claim result == dump_table_words(reading.frame, reading.index, reading.word)
+  claim result == dump_table_words(reading.frame, reading.index, reading.word, false)
 
   table_line(reading.frame, reading.index, describe_word(reading, "page frame"))
 }
 
 fn describe_word(reading: Reading, frame_label: Str) -> Text {
-  claim result == reading_words(reading.frame, reading.index, reading.word, frame_label)
+  claim result == reading_words(reading.frame, reading.index, reading.word, false, frame_label)
 
   word = reading.word else return "unknown"
   entry = dump.decode(word)
@@ -104,13 +104,15 @@ spec fn is_large(word: Word) -> Bool { dump.entry_of(word).is_present and dump.h
 spec fn dump_page_words(memory: Dump, lead: [u8], address: Address) -> [[u8]] {
   first = dump.selected_directory_word(memory, address)
   second = dump.selected_table_word(memory, address)
+  (directory, upper, lower) = (memory.directory_frame, address / 0x40_0000, address / 4096 % 1024)
   top = [
     dump_address_words(lead, address, first),
-    dump_directory_words(memory.directory_frame, address / 0x40_0000, first),
+    dump_directory_words(directory, upper, first, dump.is_left_out(memory, directory, upper)),
   ]
 
   if first is some(parent) and leads_to_table(first) {
-    return top + [dump_table_words(parent / 4096, address / 4096 % 1024, second)]
+    frame = parent / 4096
+    return top + [dump_table_words(frame, lower, second, dump.is_left_out(memory, frame, lower))]
   }
 
   top
@@ -126,28 +128,43 @@ spec fn dump_address_words(lead: [u8], address: Address, first: Word?) -> [u8] {
   address_words(lead, address)
 }
 
-spec fn dump_directory_words(frame: paging.Frame, index: paging.Index, known: Word?) -> [u8] {
+spec fn dump_directory_words(
+  frame: paging.Frame,
+  index: paging.Index,
+  known: Word?,
+  is_left_out: Bool,
+) -> [u8] {
   place = "  directory[{hex.index(index)}]      ".bytes
   if known is some(word) and is_large(word) {
     page = Entry { ..dump.entry_of(word), frame: word / 0x40_0000 * 1024 }
     return place + entry_words(page, "4 MB page frame") + source_words(frame, index, word)
   }
 
-  place + reading_words(frame, index, known, "table frame")
+  place + reading_words(frame, index, known, is_left_out, "table frame")
 }
 
-spec fn dump_table_words(frame: paging.Frame, index: paging.Index, known: Word?) -> [u8] {
+spec fn dump_table_words(
+  frame: paging.Frame,
+  index: paging.Index,
+  known: Word?,
+  is_left_out: Bool,
+) -> [u8] {
   "  table {hex.frame(frame)}[{hex.index(index)}]  ".bytes
-    + reading_words(frame, index, known, "page frame")
+    + reading_words(frame, index, known, is_left_out, "page frame")
 }
 
 spec fn reading_words(
   frame: paging.Frame,
   index: paging.Index,
   known: Word?,
+  is_left_out: Bool,
   frame_label: [u8],
 ) -> [u8] {
   word = known else return "unknown"
+  if is_left_out {
+    return "not present (no entry is written, so {hex.word(word)} at {hex.address(frame * 4096 + index * 4)})"
+  }
+
   if not dump.entry_of(word).is_present {
     return "not present".bytes + source_words(frame, index, word)
   }
@@ -189,12 +206,26 @@ spec fn code_words(access: Access, is_denied: Bool) -> Str {
   }
 }
 
-// It makes no difference to an answer whether a word came from a heading or a row.
+// The two are one entry's line, but only the first says that the entry isn't written.
+spec fn adds_note(noted: [u8], bare: [u8]) -> Bool {
+  at = "  directory[0x000]      not present (".size
+  bare.size >= at and noted == bare[..at] + "no entry is written, so " + bare[at..]
+}
+
+// Whether words came from headings or rows makes no difference to an answer, but for that note.
 pub proof fn headings_answer_as_rows(written: Dump, dumped: Dump, access: Access) {
   require written.directory_frame == dumped.directory_frame
   require every frame: paging.Frame, index: paging.Index {
     dump.known_word(written, frame, index) == dump.known_word(dumped, frame, index)
   }
 
-  claim dump_walk(written, access) == dump_walk(dumped, access)
+  spec first = dump_walk(written, access)
+  spec second = dump_walk(dumped, access)
+
+  claim first.is_decided == second.is_decided and first.lines.last() == second.lines.last()
+  claim first.lines.size == second.lines.size and every at, line in first.lines {
+    line == second.lines[at]
+      or adds_note(line, second.lines[at])
+      or adds_note(second.lines[at], line)
+  }
 }
