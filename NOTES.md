@@ -12,9 +12,9 @@
 9. I'm told whenever an edit that ended well changed nothing.
 10. No line that I pipe in, up to the end of the input, ever reaches the editor.
 11. No physical address or fault that I'm given depends on memory that I didn't paste.
-12. With `cr3`, a table gives the same answers written under headings as dumped in full.
+12. With `cr3`, a table gives the same answers written under headings as dumped in full, except that an entry that isn't listed says that no entry is written.
 13. A text without `cr3` gets the same answers as it did before dumps could be pasted.
-14. An access without a size gets the same answer as it did before sizes, from any text that's still accepted.
+14. An access without a size gets the same answer as it did before sizes, from any text that's still accepted, apart from those words in rule 12.
 15. A word that was cut short is never read as a number, and a good row that loses its front is never put at another address.
 16. Rules 1 to 4 hold for each page that my access touches, in order. So it succeeds only if every one of its bytes would, and each byte lands where it would by itself.
 17. However a run at a terminal ends, a changed table that I saved before the last prompt is in the file that I was told of, unless I was told that it couldn't be written.
@@ -26,7 +26,7 @@
 - If an access's first page gives a fault or "can't tell", that's the answer, whatever the next page would give.
 - An entry that denies both the write and the user reports both. When the two levels deny different things, only the directory's cause is reported.
 - Without `cr3`, a frame that has no table written for it has nothing present, and the walk says that the table is missing. With `cr3`, its words are unknown unless rows give them.
-- With `cr3`, an entry that isn't present shows only that, its word and where that lies. A walk that needs an unknown word stops there, even if the directory denies the access.
+- With `cr3`, an entry that isn't present shows only that, its word and where that lies, and whether it was left out under a heading. A walk that needs an unknown word stops there, even if the directory denies the access.
 - With `cr3`, the "Loaded" line counts the entries and words that are given, and the frames that have a heading or a word.
 - With `cr3`, `table FRAME` for CR3's frame is the same heading as `directory`.
 - A row needs a space after its colon. A word that's given twice is a mistake even if both agree.

@@ -62,6 +62,11 @@ fn Dump.word(self, frame: Frame, index: Index) -> Word? {
   if entries.get(index) is some(entry) { encode(entry) } else { 0 }
 }
 
+// Returns true if the word is 0 only because its entry isn't listed under its frame's heading.
+pub fn Dump.leaves_out(self, reading: Reading) -> Bool {
+  @by_heading.get(reading.frame) is some(entries) and not entries.has(reading.index)
+}
+
 fn Dump.read(self, frame: Frame, index: Index) -> Reading {
   Reading { frame, index, word: @word(frame, index) }
 }

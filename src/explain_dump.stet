@@ -19,58 +19,69 @@ pub fn dump_walk(memory: Dump, access: Access) -> Answer {
       + [dump_outcome_words(followed.outcome, access)]
 
   spanned = span.through_dump(memory, access)
-  var lines = dump_page_lines(opening(access), access.address, spanned.first)
+  var lines = dump_page_lines(memory, opening(access), access.address, spanned.first)
   if spanned.second is some(walked) {
-    lines.append(dump_page_lines(continuation, span.next_page(access).address, walked))
+    lines.append(dump_page_lines(memory, continuation, span.next_page(access).address, walked))
   }
 
   lines.push(dump_outcome_line(spanned.outcome, access))
   Answer { lines, is_decided: spanned.outcome is :decided(_) }
 }
 
-fn dump_page_lines(lead: Str, address: Address, walked: dump.Walk) -> List<Text> {
-  var lines = directory_lines(lead, address, walked.directory)
-  if walked.page_table is some(reading) { lines.push(dump_table_line(reading)) }
+fn dump_page_lines(memory: Dump, lead: Str, address: Address, walked: dump.Walk) -> List<Text> {
+  var lines = directory_lines(lead, address, walked.directory, memory.leaves_out(walked.directory))
+  if walked.page_table is some(reading) {
+    lines.push(dump_table_line(reading, memory.leaves_out(reading)))
+  }
+
   lines
 }
 
 // The directory's word also decides how the address splits, so this returns the address's line too.
-fn directory_lines(lead: Str, address: Address, reading: Reading) -> List<Text> {
+fn directory_lines(lead: Str, address: Address, reading: Reading, is_left_out: Bool) -> List<Text> {
   claim result.size == 2
   claim result[0] == dump_address_words(lead, address, reading.word)
-  claim result[1] == dump_directory_words(reading.frame, reading.index, reading.word, false)
+  claim result[1] == dump_directory_words(reading.frame, reading.index, reading.word, is_left_out)
 
   if reading.word is some(word) and dump.maps_large_page(word) {
     page = Entry { ..dump.decode(word), frame: dump.large_page_frame(word) }
     return [
       "{address_start(lead, address)}, offset {hex.large_offset(dump.large_offset(address))}",
-      directory_line(reading.index, "{describe(page, "4 MB page frame")} {source(word, reading)}"),
+      directory_line(
+        reading.index,
+        "{describe(page, "4 MB page frame")} ({source(word, reading)})",
+      ),
     ]
   }
 
   [
     address_line(lead, address),
-    directory_line(reading.index, describe_word(reading, "table frame")),
+    directory_line(reading.index, describe_word(reading, is_left_out, "table frame")),
   ]
 }
 
-fn dump_table_line(reading: Reading) -> Text {
-  claim result == dump_table_words(reading.frame, reading.index, reading.word, false)
+fn dump_table_line(reading: Reading, is_left_out: Bool) -> Text {
+  claim result == dump_table_words(reading.frame, reading.index, reading.word, is_left_out)
 
-  table_line(reading.frame, reading.index, describe_word(reading, "page frame"))
+  table_line(reading.frame, reading.index, describe_word(reading, is_left_out, "page frame"))
 }
 
-fn describe_word(reading: Reading, frame_label: Str) -> Text {
-  claim result == reading_words(reading.frame, reading.index, reading.word, false, frame_label)
+fn describe_word(reading: Reading, is_left_out: Bool, frame_label: Str) -> Text {
+  claim result
+    == reading_words(reading.frame, reading.index, reading.word, is_left_out, frame_label)
 
   word = reading.word else return "unknown"
+  if is_left_out {
+    return "not present (no entry is written, so {source(word, reading)})"
+  }
+
   entry = dump.decode(word)
-  if not entry.is_present { return "not present {source(word, reading)}" }
-  "{describe(entry, frame_label)} {source(word, reading)}"
+  if not entry.is_present { return "not present ({source(word, reading)})" }
+  "{describe(entry, frame_label)} ({source(word, reading)})"
 }
 
 fn source(word: Word, reading: Reading) -> Text {
-  "({hex.word(word)} at {hex.address(reading.address())})"
+  "{hex.word(word)} at {hex.address(reading.address())}"
 }
 
 fn dump_outcome_line(outcome: dump.Outcome, access: Access) -> Text {
@@ -212,20 +223,58 @@ spec fn adds_note(noted: [u8], bare: [u8]) -> Bool {
   bare.size >= at and noted == bare[..at] + "no entry is written, so " + bare[at..]
 }
 
+spec fn differ_only_in_notes(first: [[u8]], second: [[u8]]) -> Bool {
+  first.size == second.size and every at, line in first {
+    line == second[at] or adds_note(line, second[at]) or adds_note(second[at], line)
+  }
+}
+
+spec fn have_same_words(first: Dump, second: Dump) -> Bool {
+  first.directory_frame == second.directory_frame
+    and every frame: paging.Frame, index: paging.Index {
+      dump.known_word(first, frame, index) == dump.known_word(second, frame, index)
+    }
+}
+
 // Whether words came from headings or rows makes no difference to an answer, but for that note.
 pub proof fn headings_answer_as_rows(written: Dump, dumped: Dump, access: Access) {
-  require written.directory_frame == dumped.directory_frame
-  require every frame: paging.Frame, index: paging.Index {
-    dump.known_word(written, frame, index) == dump.known_word(dumped, frame, index)
-  }
+  require have_same_words(written, dumped)
 
   spec first = dump_walk(written, access)
   spec second = dump_walk(dumped, access)
 
   claim first.is_decided == second.is_decided and first.lines.last() == second.lines.last()
-  claim first.lines.size == second.lines.size and every at, line in first.lines {
-    line == second.lines[at]
-      or adds_note(line, second.lines[at])
-      or adds_note(second.lines[at], line)
+  claim differ_only_in_notes(first.lines, second.lines)
+
+  prove span.through_dump(written, access) == span.through_dump(dumped, access)
+  pages_read_alike(written, dumped, opening_words(access), access.address)
+  if access.address < 0xffff_f000 {
+    pages_read_alike(
+      written,
+      dumped,
+      "continues in the next page at",
+      (access.address / 4096 + 1) * 4096,
+    )
   }
+}
+
+proof fn pages_read_alike(written: Dump, dumped: Dump, lead: [u8], address: Address) {
+  require have_same_words(written, dumped)
+  claim differ_only_in_notes(
+    dump_page_words(written, lead, address),
+    dump_page_words(dumped, lead, address),
+  )
+
+  zero_takes_note(written.directory_frame, address / 0x40_0000)
+  if dump.selected_directory_word(written, address) is some(parent) {
+    zero_takes_note(parent / 4096, address / 4096 % 1024)
+  }
+}
+
+proof fn zero_takes_note(frame: paging.Frame, index: paging.Index) {
+  claim adds_note(
+    dump_directory_words(frame, index, 0, true),
+    dump_directory_words(frame, index, 0, false),
+  )
+  claim adds_note(dump_table_words(frame, index, 0, true), dump_table_words(frame, index, 0, false))
 }
