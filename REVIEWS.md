@@ -1,5 +1,7 @@
 # Reviews
 
+The Ctrl-C bug below has since been fixed, and so have items 3, 4, 7 and 9, item 1 at a terminal, and the row's address in item 2.
+
 ## 2027-01-07, after sizes were added (2e1fcee)
 
 **No bug found.** All of this was tried on the built program:

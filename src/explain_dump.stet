@@ -246,9 +246,11 @@ pub proof fn headings_answer_as_rows(written: Dump, dumped: Dump, access: Access
   claim first.is_decided == second.is_decided and first.lines.last() == second.lines.last()
   claim differ_only_in_notes(first.lines, second.lines)
 
+  // The walks are the same, so only the wording of each page's entries can differ.
   prove span.through_dump(written, access) == span.through_dump(dumped, access)
   pages_read_alike(written, dumped, opening_words(access), access.address)
   if access.address < 0xffff_f000 {
+    // The access may run into the next page.
     pages_read_alike(
       written,
       dumped,
