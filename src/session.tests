@@ -1,4 +1,5 @@
-// Runs the real main through any order of edits and walks, beside a model of rules 6 to 10 and 17.
+// Runs the real main through any order of edits and walks, beside a model of rules 3 to 6 and 9 in
+// NOTES.md.
 import server/scenarios {
   HostProcess, read_file, remove_file, set_disk_fault, start_command, wait, write_file,
 }
