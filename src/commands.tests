@@ -51,7 +51,7 @@ test "an unclear line is refused" {
   expect parse("user kernel 0x1") fails :two_modes
 }
 
-test "the other commands" {
+test "a blank line, edit, help and quit are read in each of their spellings" {
   expect parse(each("", " \t")) == :blank
   expect parse(each("edit", " EDIT ")) == :edit_table
   expect parse(each("help", "?")) == :help

@@ -1,8 +1,9 @@
+import ./fixtures { user_write }
+
 const address = 0x0804_a123  // Directory index 0x020, table index 0x04a, offset 0x123.
-const user_write = Access { address, is_write: true, is_user: true }
 
 // Returns a dump of these words, by their addresses, whose directory is at 0x100000.
-fn dump_of(words: [(Address, Word)]) -> Dump {
+fn dump_with(words: [(Address, Word)]) -> Dump {
   var dump = Dump { directory_frame: 0x100, by_heading: Map(), by_row: Map() }
   for (at, word) in words {
     dump.by_row.get_or_insert(at / 4096, Map())[at % 4096 / 4] = word
@@ -13,15 +14,17 @@ fn dump_of(words: [(Address, Word)]) -> Dump {
 
 // The directory's word has to name frame 0x101 for the table's to be read.
 fn outcome(directory_word: Word, table_word: Word) -> Outcome {
-  dump_of([(0x10_0080, directory_word), (0x10_1128, table_word)]).walk(user_write).outcome
+  dump_with([(0x10_0080, directory_word), (0x10_1128, table_word)])
+    .walk(user_write(address)).outcome
 }
 
 test "a walk reads the two words that the address selects" {
-  expect dump_of([(0x10_0080, 0x10_1007), (0x10_1128, 0x1234_5007)]).walk(user_write) == Walk {
-    directory: Reading { frame: 0x100, index: 0x020, word: 0x10_1007 },
-    page_table: Reading { frame: 0x101, index: 0x04a, word: 0x1234_5007 },
-    outcome: :decided(:physical(0x1234_5123)),
-  }
+  expect dump_with([(0x10_0080, 0x10_1007), (0x10_1128, 0x1234_5007)]).walk(user_write(address))
+    == Walk {
+      directory: Reading { frame: 0x100, index: 0x020, word: 0x10_1007 },
+      page_table: Reading { frame: 0x101, index: 0x04a, word: 0x1234_5007 },
+      outcome: :decided(:physical(0x1234_5123)),
+    }
 }
 
 test "bits 0, 1 and 2 are P, W and U, and the other flags are ignored" {
@@ -33,27 +36,30 @@ test "bits 0, 1 and 2 are P, W and U, and the other flags are ignored" {
 }
 
 test "a walk stops at a word that's unknown, even if the directory denies the access" {
-  expect dump_of([(0x10_0084, 0x10_1007)]).walk(user_write).outcome == :unknown_word(0x10_0080)
+  expect dump_with([(0x10_0084, 0x10_1007)]).walk(user_write(address)).outcome
+    == :unknown_word(0x10_0080)
   expect outcome(each(0x10_2007, 0x10_2001), 0x1234_5007) == :unknown_word(0x10_2128)
 }
 
 test "an entry under a heading is a word, and one that isn't listed there is 0" {
-  var dump = dump_of([(0x10_0080, 0x10_1007)])
+  var dump = dump_with([(0x10_0080, 0x10_1007)])
   dump.by_heading[0x101] = Map()
-  expect dump.walk(user_write).page_table == Reading { frame: 0x101, index: 0x04a, word: 0 }
+  expect dump.walk(user_write(address)).page_table
+    == Reading { frame: 0x101, index: 0x04a, word: 0 }
 
   entry = Entry { is_present: true, is_writable: false, is_user: true, frame: 0x777 }
   dump.by_heading[0x101][0x04a] = entry
-  expect dump.walk(user_write).page_table == Reading { frame: 0x101, index: 0x04a, word: 0x77_7005 }
+  expect dump.walk(user_write(address)).page_table
+    == Reading { frame: 0x101, index: 0x04a, word: 0x77_7005 }
 }
 
 test "the directory can serve as a page table" {
-  access = Access { ..user_write, address: 0xffff_f080 }
-  expect dump_of([(0x10_0ffc, 0x10_0007)]).walk(access).outcome == :decided(:physical(0x10_0080))
+  access = user_write(0xffff_f080)
+  expect dump_with([(0x10_0ffc, 0x10_0007)]).walk(access).outcome == :decided(:physical(0x10_0080))
 }
 
 test "a 4 MB entry decides the access alone, and its bit 12 is ignored" {
-  expect dump_of([(0x10_0080, 0xffc0_1fff)]).walk(user_write) == Walk {
+  expect dump_with([(0x10_0080, 0xffc0_1fff)]).walk(user_write(address)) == Walk {
     directory: Reading { frame: 0x100, index: 0x020, word: 0xffc0_1fff },
     outcome: :decided(:physical(0xffc4_a123)),
   }

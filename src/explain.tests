@@ -1,13 +1,5 @@
+import ./fixtures { dump_of, tables_of, user_write }
 import ./table_text
-
-fn tables_of(text: Str) -> Tables {
-  :tables(tables) = table_text.parse(text) else panic("the text has a cr3 line")
-  tables
-}
-
-fn user_write(text: Str, address: paging.Address) -> List<Text> {
-  walk(tables_of(text), Access { address, is_write: true, is_user: true })
-}
 
 test "a successful walk shows both entries and the physical address" {
   access = Access { address: 0xc010_0abc, is_write: false, is_user: false }
@@ -20,7 +12,7 @@ test "a successful walk shows both entries and the physical address" {
 }
 
 test "a walk stops at a directory entry that isn't present" {
-  expect user_write(table_text.sample, 0xbfff_fff0) == [
+  expect walk(tables_of(table_text.sample), user_write(0xbfff_fff0)) == [
     "user write of 0xbffffff0: directory index 0x2ff, table index 0x3ff, offset 0xff0",
     "  directory[0x2ff]      not present, writable, user, table frame 0x00103",
     "page fault at 0xbffffff0, directory level: not present (P is clear)",
@@ -28,11 +20,11 @@ test "a walk stops at a directory entry that isn't present" {
 }
 
 test "an entry or a table that was never written is pointed out" {
-  expect user_write("", 0)[1]
+  expect walk(tables_of(""), user_write(0))[1]
     == "  directory[0x000]      not present (no entry is written for this index)"
-  expect user_write("directory\n0x0 PWU 0x7\ntable 0x7", 0x1000)[2]
+  expect walk(tables_of("directory\n0x0 PWU 0x7\ntable 0x7"), user_write(0x1000))[2]
     == "  table 0x00007[0x001]  not present (no entry is written for this index)"
-  expect user_write("directory\n0x0 PWU 0x7", 0x1000)[2]
+  expect walk(tables_of("directory\n0x0 PWU 0x7"), user_write(0x1000))[2]
     == "  table 0x00007[0x001]  not present (no table is written for this frame)"
 }
 
@@ -168,7 +160,7 @@ test "every combination of bits and access is explained as the spec says" {
 
 test "each bit of an address or a frame shows in its own place" {
   bit = 1 << each(0..32)
-  access = Access { address: bit, is_write: true, is_user: true }
+  access = user_write(bit)
   upper = Written { bits: :pwu, frame: bit % 0x10_0000 }
   check_answer(access, upper, Written { bits: each(:pwu, :pu), frame: bit / 0x1000 })
 }
@@ -185,7 +177,7 @@ test "any access through any entries is explained as the spec says" (
 fn dumped_answer(words: [(paging.Index, Word)]) -> Answer {
   var memory = Dump { directory_frame: 0x100, by_heading: Map(), by_row: Map() }
   for (index, word) in words { memory.by_row.get_or_insert(0x100, Map())[index] = word }
-  dump_walk(memory, Access { address: 0x0804_a123, is_write: true, is_user: true })
+  dump_walk(memory, user_write(0x0804_a123))
 }
 
 test "a dump's answer has each word and where it lies, and a fault's error code" {
@@ -221,7 +213,7 @@ test "an unknown word is named, and neither kind of can't tell is decided" {
   expect not dumped_answer([(0x020, 0x2087)]).is_decided
 }
 
-// A model of the walk through a dump, written from the ticket. Memory is its words by address.
+// A model of the walk through a dump, written from README.md. Memory is its words by address.
 
 fn is_set(word: Int, bit: Int) -> Bool { bit_range(word, bit, bit) == 1 }
 
@@ -281,11 +273,6 @@ fn expected_dump_answer(cr3: Int, memory: Map<Int, Int>, access: Access) -> List
   lines + ["page fault at {spelled(address, 8)}, {fault}, error code {spelled(code, 1)}"]
 }
 
-fn answer_from(text: Str, access: Access) -> Answer {
-  :dump(memory) = table_text.parse(text) else panic("the text has no cr3 line")
-  dump_walk(memory, access)
-}
-
 // Pastes these two words where the walk would look for them, and checks every line of the answer.
 fn check_dump_answer(cr3: Word, access: Access, upper: Word?, lower: Word?) {
   var memory = Map<Int, Int>()
@@ -298,12 +285,12 @@ fn check_dump_answer(cr3: Word, access: Access, upper: Word?, lower: Word?) {
   }
 
   rows = memory.map((address, word) => "{spelled(address, 8)}: {spelled(word, 8)}\n")
-  answer = answer_from("cr3 {spelled(cr3, 8)}\n{rows.join("")}", access)
+  answer = dump_walk(dump_of("cr3 {spelled(cr3, 8)}\n{rows.join("")}"), access)
   expect answer.lines == expected_sized(access, byte => expected_dump_answer(cr3, memory, byte))
   expect answer.is_decided == not answer.lines.any(line => line.starts_with("can't tell"))
 }
 
-test "every combination of pasted bits and access is explained as the ticket says" {
+test "every combination of pasted bits and access is explained as README.md says" {
   access = Access { address: 0x0804_a123, is_write: each(false, true), is_user: each(false, true) }
   upper = each(0..8) + each(0x1000, 0x1080, 0xffc0_1080, 0x2080)
   check_dump_answer(0x5000, access, upper, none)
@@ -312,13 +299,13 @@ test "every combination of pasted bits and access is explained as the ticket say
 
 test "each bit of cr3, an address or a pasted word has just its own effect" {
   bit = 1 << each(0..32)
-  access = Access { address: each(0, bit), is_write: true, is_user: true }
+  access = user_write(each(0, bit))
   check_dump_answer(bit, access, none, none)
   check_dump_answer(each(0x5000, bit), access, each(0x07, 0x87) ^ bit, 0x07 ^ bit)
   check_dump_answer(0x5000, access, 0x07, 0x07 ^ bit)
 }
 
-test "any access through any pasted words is explained as the ticket says" (
+test "any access through any pasted words is explained as README.md says" (
   cr3: Word,
   access: Access,
   upper: Word?,
@@ -358,13 +345,8 @@ test "a table answers under headings as dumped in full, but shows what's left ou
   }
 
   for place in 0..16 {
-    access = Access {
-      address: place / 4 * 0x40_0000 + place % 4 * 0x1000,
-      is_write: true,
-      is_user: true,
-    }
-
-    var expected = answer_from(rows, access)
+    access = user_write(place / 4 * 0x40_0000 + place % 4 * 0x1000)
+    var expected = dump_walk(dump_of(rows), access)
     parent = entry_at(listed, 1, place / 4)
     if parent is none {
       expected.lines[1] = as_left_out(expected.lines[1])
@@ -374,7 +356,7 @@ test "a table answers under headings as dumped in full, but shows what's left ou
       expected.lines[2] = as_left_out(expected.lines[2])
     }
 
-    expect answer_from(headings, access) == expected
+    expect dump_walk(dump_of(headings), access) == expected
   }
 }
 
@@ -384,7 +366,7 @@ fn each_access_near(boundary: Address, check: fn(Access)) {
   for address in boundary - 16..=boundary {
     for size in [2, 4, 8, 16] {
       check(Access { address, is_write: false, is_user: false, size })
-      check(Access { address, is_write: true, is_user: true, size })
+      check(user_write(address, size))
     }
   }
 }
@@ -408,7 +390,7 @@ test "near a page's end, a sized access is answered as its bytes are" {
   })
 }
 
-test "so it is in a dump, whatever lies on each side" {
+test "near a page's end in a dump, a sized access is answered as its bytes are" {
   // A table, one that denies the user, a missing one, an unknown one, and four kinds of 4 MB page.
   parents: List<Word?> = [none, 0x1007, 0x1003, 0x1006, 0x9007, 0x87, 0x40_0087, 0x85, 0x2087]
   pages: List<Word?> = [none, 0x40_0007, 0x3f_f007, 0x8005, 0x8006]
@@ -417,7 +399,7 @@ test "so it is in a dump, whatever lies on each side" {
   if parents[each(0..9)] is some(word) { memory[0x5004] = word }
   if pages[each(0..5)] is some(word) { memory[0x1000] = word }
   rows = memory.map((address, word) => "{spelled(address, 8)}: {spelled(word, 8)}\n")
-  :dump(pasted) = table_text.parse("cr3 0x5000\n{rows.join("")}") else panic("there's no cr3 line")
+  pasted = dump_of("cr3 0x5000\n{rows.join("")}")
 
   each_access_near(each(0x1000, 0x2000, 0x40_0000), access => {
     answer = dump_walk(pasted, access)

@@ -524,7 +524,7 @@ test "an edit that changes nothing says so, which isn't an error" with scenarios
   })
 }
 
-test "so does the edit at the start" with scenarios {
+test "the edit at the start says so if it changes nothing" with scenarios {
   with_editor(() => {
     fake_editor.plan(Visit {})
     expect start_at_terminal("").stdout().starts_with("{unchanged}\n{commands.help}\n")

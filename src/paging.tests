@@ -1,3 +1,5 @@
+import ./fixtures { user_write }
+
 const address = 0x0804_a123  // Directory index 0x020, table index 0x04a, offset 0x123.
 
 fn entry(bits: Str, frame: Frame) -> Entry {
@@ -12,9 +14,9 @@ fn tables_with(directory_bits: Str, table_bits: Str) -> Tables {
   tables
 }
 
-fn user_write(directory_bits: Str, table_bits: Str) -> Outcome {
-  access = Access { address, is_write: true, is_user: true }
-  walk(tables_with(directory_bits, table_bits), access).outcome
+// Walks a user's write of `address` through two entries with these bits.
+fn outcome_with(directory_bits: Str, table_bits: Str) -> Outcome {
+  walk(tables_with(directory_bits, table_bits), user_write(address)).outcome
 }
 
 test "an address splits into 10, 10 and 12 bits" {
@@ -24,19 +26,19 @@ test "an address splits into 10, 10 and 12 bits" {
 }
 
 test "a walk joins the page frame and the offset" {
-  expect user_write("PWU", "PWU") == :physical(0x1234_5123)
+  expect outcome_with("PWU", "PWU") == :physical(0x1234_5123)
 }
 
 test "the first entry that isn't present is blamed, before any permission" {
-  expect user_write("-WU", "---") == :fault(address, :directory, :not_present)
-  expect user_write("P--", "-WU") == :fault(address, :page_table, :not_present)
+  expect outcome_with("-WU", "---") == :fault(address, :directory, :not_present)
+  expect outcome_with("P--", "-WU") == :fault(address, :page_table, :not_present)
 }
 
 test "the first level that denies the access is blamed, whichever bit it is" {
-  expect user_write("P-U", "PW-") == :fault(address, :directory, :write)
-  expect user_write("PW-", "P-U") == :fault(address, :directory, :user)
-  expect user_write("PWU", "P-U") == :fault(address, :page_table, :write)
-  expect user_write("PWU", "P--") == :fault(address, :page_table, :write_and_user)
+  expect outcome_with("P-U", "PW-") == :fault(address, :directory, :write)
+  expect outcome_with("PW-", "P-U") == :fault(address, :directory, :user)
+  expect outcome_with("PWU", "P-U") == :fault(address, :page_table, :write)
+  expect outcome_with("PWU", "P--") == :fault(address, :page_table, :write_and_user)
 }
 
 test "the kernel needs no user bit, but can't write to a read-only page" {

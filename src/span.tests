@@ -1,18 +1,4 @@
-import ./table_text
-
-fn tables_of(text: Str) -> Tables {
-  :tables(tables) = table_text.parse(text) else panic("the text has a cr3 line")
-  tables
-}
-
-fn dump_of(text: Str) -> Dump {
-  :dump(memory) = table_text.parse("cr3 0x0\n{text}") else panic("the text isn't a dump")
-  memory
-}
-
-fn user_write(address: Address, size: paging.AccessSize) -> Access {
-  Access { address, is_write: true, is_user: true, size }
-}
+import ./fixtures { dump_of, tables_of, user_write }
 
 fn range(first: Address, last: Address) -> Range { Range { first, last } }
 
@@ -54,7 +40,7 @@ test "the next page can be under another directory entry" {
 }
 
 test "a 4 MB page is left only at its own end" {
-  memory = dump_of("0x0: 0x00800087 0x00000087")
+  memory = dump_of("cr3 0x0\n0x0: 0x00800087 0x00000087")
   inside = through_dump(memory, user_write(0xffe, 4))
   expect inside.second is none
   expect inside.outcome == :decided(:one_range(range(0x80_0ffe, 0x80_1001)))
@@ -64,8 +50,8 @@ test "a 4 MB page is left only at its own end" {
 
 test "nothing is decided unless each page that's reached is" {
   access = user_write(0x3f_fffe, 4)
-  expect through_dump(dump_of("0x0: 0x00000087"), access).outcome == :unknown_word(4)
-  expect through_dump(dump_of("0x0: 0x00000087 0x00002087"), access).outcome
+  expect through_dump(dump_of("cr3 0x0\n0x0: 0x00000087"), access).outcome == :unknown_word(4)
+  expect through_dump(dump_of("cr3 0x0\n0x0: 0x00000087 0x00002087"), access).outcome
     == :depends_on_processor
-  expect through_dump(dump_of("0x4: 0x00000000"), access).outcome == :unknown_word(0)
+  expect through_dump(dump_of("cr3 0x0\n0x4: 0x00000000"), access).outcome == :unknown_word(0)
 }

@@ -1,7 +1,4 @@
-fn tables_of(text: Str) -> Tables {
-  :tables(tables) = parse(text) else panic("the text was read as a dump")
-  tables
-}
+import ./fixtures { dump_of, tables_of }
 
 test "each bit and the frame are read from their own place" {
   tables = tables_of("directory\n0x1 P-- 0xa\n0x2 -W- 0xb\ntable 0xfffff\n0x3ff --U 0xc")
@@ -56,11 +53,6 @@ test "nothing is silently replaced by a later line" {
   expect_mistake("directory\ntable 0x1\ndirectory", 3, :second_directory)
   expect_mistake("table 0x1\ntable 0x2\ntable 0x01", 3, :second_table)
   expect_mistake("{each("directory", "table 0x1")}\n0x1 PWU 0x1\n0x01 --- 0x2", 3, :second_entry)
-}
-
-fn dump_of(text: Str) -> Dump {
-  :dump(memory) = parse(text) else panic("the text wasn't read as a dump")
-  memory
 }
 
 test "cr3 gives the directory's frame, whose heading can be written either way" {
@@ -124,7 +116,7 @@ test "a row can't run into a word or a heading's frame that's already given" {
   )
 }
 
-test "without cr3, a row asks for it, and other lines with a colon are mistakes as before" {
+test "without cr3, a row asks for it, and other lines with a colon are faulty headings or entries" {
   expect_mistake(
     "directory\n{each("0x0: 0x00000001", "00000000: 0x00000001 0x00000002")}\ncr3 0x0",
     2,
@@ -351,7 +343,7 @@ test "lines in any order are read just as they stand, or refused at the first mi
   }
 }
 
-test "so are headings and rows in any order, wherever cr3 comes" {
+test "cr3, headings and rows in any order are read as they stand, or refused at the first mistake" {
   choices: List<Str> = [
     "# comment",
     "cr3 0x1000",
