@@ -1,34 +1,14 @@
 // These tests run the real main on a simulated machine.
-import extra/tui
 import server/scenarios {
-  CommandResult, HostProcess, becomes_true, read_file, remove_file, run_command, set_disk_fault,
-  start_command, wait, write_file,
+  CommandResult, HostProcess, read_file, remove_file, run_command, set_disk_fault, start_command,
+  wait, write_file,
 }
 import ./fake_editor { Visit, temporary_files }
-
-const mine = "directory\n0x0 PWU 0x1\ntable 0x1\n0x0 PWU 0xabcde\n"
-const broken = "directory\n0x0 PWX 0x1\n"
-
-fn with_tool(settings: [Str] = [], scene: fn()) {
-  scenarios.run(
-    main,
-    autostart: false,
-    settings: settings,
-    files: [("mine", mine), ("broken", broken)],
-    other_programs: _ => fake_editor.run(),
-    scene,
-  )
+import ./scenes {
+  broken, ctrl_c, ctrl_d, kept_line, leave_and_keep, loaded_sample, mine, output_of, pasted, press,
+  run_on, sample_with, screen, spec_example, start_at_terminal, unchanged, up, with_editor,
+  with_tool,
 }
-
-fn with_editor(scene: fn()) { with_tool(["EDITOR=fake"], scene) }
-
-const spec_example = """
-  user write of 0x0804a123: directory index 0x020, table index 0x04a, offset 0x123
-    directory[0x020]      present, writable, user, table frame 0x00101
-    table 0x00101[0x04a]  present, read-only, user, page frame 0x12342
-  page fault at 0x0804a123, page table level: write denied (W is clear)
-
-  """
 
 test "the spec's example faults in the sample table, which is an answer and no error"
     with scenarios {
@@ -81,28 +61,6 @@ test "with no editor, the table stays as it was" with scenarios {
   })
 }
 
-fn screen(tool: HostProcess) -> Text {
-  var pane = tui.Pane.new(160, 60, 0)
-  _ = pane.push(tool.terminal_output().bytes)
-  pane.frame(0).text().trim()
-}
-
-// Types the keys, and waits for the screen to end with the text.
-fn press(tool: HostProcess, keys: Str, expected: Str) {
-  tool.type_text(keys)
-  expect becomes_true(1s, () => screen(tool).ends_with(expected))
-}
-
-fn start_at_terminal(arguments: Str) -> HostProcess {
-  tool = start_command(arguments, has_terminal: true)
-  press(tool, "", "walk>")
-  tool
-}
-
-const up = "\u{1b}[A"
-const ctrl_c = "\u{3}"
-const ctrl_d = "\u{4}"
-
 test "Up recalls the addresses that were tried, and skips edit and help" with scenarios {
   with_tool(() => {
     tool = start_at_terminal("mine")
@@ -154,7 +112,7 @@ test "at a terminal, a run begins with the editor unless it has a file" with sce
 }
 
 test "a dumb terminal gets a plain prompt" with scenarios {
-  scenarios.run(main, autostart: false, settings: ["TERM=dumb"], () => {
+  with_tool(["TERM=dumb"], () => {
     tool = start_at_terminal("")
     press(tool, "0x08048001\n", "physical address 0x12340001\nwalk>")
     expect not tool.terminal_output().contains("\u{1b}")
@@ -162,7 +120,6 @@ test "a dumb terminal gets a plain prompt" with scenarios {
 }
 
 const write_denied = "page fault at 0x0804a123, page table level: write denied (W is clear)\nwalk>"
-const loaded_sample = "Loaded 4 directory entries and 4 page tables."
 
 test "edit, a changed bit, Up and Enter give a new answer" with scenarios {
   with_editor(() => {
@@ -170,7 +127,7 @@ test "edit, a changed bit, Up and Enter give a new answer" with scenarios {
     tool = start_at_terminal("")
     press(tool, "w user 0x0804a123\r", write_denied)
 
-    fake_editor.plan(Visit { saves: table_text.sample.replace("0x04a  P-U", "0x04a  PWU") })
+    fake_editor.plan(Visit { saves: sample_with("PWU") })
     press(tool, "edit\r", "{loaded_sample}\nwalk>")
     press(tool, "{up}\r", "physical address 0x12342123\nwalk>")
     expect fake_editor.opened() == [table_text.sample, table_text.sample]
@@ -178,7 +135,7 @@ test "edit, a changed bit, Up and Enter give a new answer" with scenarios {
 }
 
 test "the table that's saved at the start is the one that's walked and reopened" with scenarios {
-  with_tool(["EDITOR=fake", "TERM={each("xterm", "dumb")}"], () => {
+  with_editor(each("xterm", "dumb"), () => {
     fake_editor.plan(Visit { saves: mine })
     tool = start_at_terminal("")
     press(tool, "0x1\r", "physical address 0xabcde001\nwalk>")
@@ -235,7 +192,7 @@ test "a bad command line is refused" with scenarios {
 
 test "however the streams are redirected, each editor has the terminal" with scenarios {
   (is_input_piped, has_piped_output) = (each(false, true), each(false, true))
-  with_tool(["EDITOR=fake", "TERM={each("xterm", "dumb")}"], () => {
+  with_editor(each("xterm", "dumb"), () => {
     fake_editor.plan(Visit { saves: mine.replace("0xabcde", "0x11111") })
     fake_editor.plan(Visit { saves: mine.replace("0xabcde", "0x22222") })
     lines = "0x1\nedit\n0x2\nedit\n0x3\nquit\n"
@@ -258,7 +215,7 @@ test "however the streams are redirected, each editor has the terminal" with sce
 }
 
 test "Ctrl-C on a dumb terminal doesn't end the run, or lose the table" with scenarios {
-  with_tool(["EDITOR=fake", "TERM=dumb"], () => {
+  with_editor("dumb", () => {
     fake_editor.plan(Visit { saves: mine })
     tool = start_at_terminal("")
     tool.signal(:int)
@@ -278,7 +235,7 @@ fn press_ctrl_c(tool: HostProcess) {
 
 test "whenever Ctrl-C is pressed, the run goes on with the table that was saved" with scenarios {
   delay = Duration.from_ms(each(0..80))
-  with_tool(["EDITOR=fake", "TERM={each("xterm", "dumb")}"], () => {
+  with_editor(each("xterm", "dumb"), () => {
     fake_editor.plan(Visit { saves: mine })
     tool = start_at_terminal("")
     fake_editor.plan(Visit {})
@@ -299,7 +256,7 @@ test "no run at a terminal is ended by Ctrl-C's signal, or loses its table or hi
   typing: Typing,
   is_dumb: Bool,
 ) with scenarios {
-  with_tool(["EDITOR=fake", "TERM={if is_dumb { "dumb" } else { "xterm" }}"], () => {
+  with_editor(if is_dumb { "dumb" } else { "xterm" }, () => {
     fake_editor.plan(Visit { saves: mine })
     tool = start_at_terminal("")
     press(tool, "0x1\r", "physical address 0xabcde001\nwalk>")
@@ -346,17 +303,6 @@ test "elsewhere in a file, a byte that isn't UTF-8 is a mistake, with its line" 
   })
 }
 
-fn sample_with(bits: Str) -> Text { table_text.sample.replace("0x04a  P-U", "0x04a  {bits}") }
-
-// Types the keys that end the run, and returns the file that it says the table is in.
-fn leave_and_keep(tool: HostProcess, keys: Str) -> Text {
-  tool.type_text(keys)
-  expect tool.wait_for_exit(1s) == 0
-  [path] = temporary_files() else panic("there isn't exactly one temporary file")
-  expect tool.terminal_output().trim().ends_with(kept_line(path))
-  copy path
-}
-
 test "leaving keeps the edited table, and the next run can go on with it" with scenarios {
   keys = each(ctrl_d, "quit\r", "exit\r")
   with_editor(() => {
@@ -368,12 +314,8 @@ test "leaving keeps the edited table, and the next run can go on with it" with s
   })
 }
 
-fn kept_line(path: Str) -> Text {
-  "Your table is in {path}. Give that as FILE to go on with it."
-}
-
 test "an edit is kept and named before the prompt, so no signal can lose it" with scenarios {
-  with_tool(["EDITOR=fake", "TERM={each("xterm", "dumb")}"], () => {
+  with_editor(each("xterm", "dumb"), () => {
     fake_editor.plan(Visit { saves: sample_with("PWU") })
     tool = start_at_terminal("")
     expect temporary_files().size == 1
@@ -454,7 +396,7 @@ test "a table that can't be kept is printed, after the reason" with scenarios {
 }
 
 test "a run that ends with an error at the prompt keeps the table too" with scenarios {
-  with_tool(["EDITOR=fake", "TERM=dumb"], () => {
+  with_editor("dumb", () => {
     fake_editor.plan(Visit { saves: mine })
     tool = start_command("", has_piped_output: true, has_terminal: true)
     wait(1s)
@@ -468,7 +410,7 @@ test "a run that ends with an error at the prompt keeps the table too" with scen
 
 test "whenever Ctrl-C is pressed after quit, the table is kept" with scenarios {
   delay = Duration.from_ms(each(0..40))
-  with_tool(["EDITOR=fake", "TERM={each("xterm", "dumb")}"], () => {
+  with_editor(each("xterm", "dumb"), () => {
     fake_editor.plan(Visit { saves: mine })
     tool = start_at_terminal("")
     remove_file(temporary_files()[0])  // Now quit has to write it again.
@@ -482,7 +424,7 @@ test "whenever Ctrl-C is pressed after quit, the table is kept" with scenarios {
 }
 
 test "a kept table with a mistake can be fixed at a terminal, but not piped to" with scenarios {
-  with_tool(["EDITOR=fake", "TERM={each("xterm", "dumb")}"], () => {
+  with_editor(each("xterm", "dumb"), () => {
     fake_editor.plan(Visit { saves: sample_with("PWX") })
     path = leave_and_keep(start_at_terminal(""), "quit\r")
     expect read_file(path) == sample_with("PWX")
@@ -510,9 +452,6 @@ test "a file's mistake that's left as it was isn't kept again" with scenarios {
     expect tool.wait_for_exit(1s) == 0 and temporary_files().is_empty()
   })
 }
-
-const unchanged =
-  `The table is unchanged. If your editor is still open, make it wait, as in: EDITOR="code --wait"`
 
 test "an edit that changes nothing says so, which isn't an error" with scenarios {
   with_editor(() => {
@@ -561,48 +500,27 @@ test "at a terminal, can't tell doesn't set the exit code" with scenarios {
   })
 }
 
-const pasted = """
-  cr3 0x00100018
-  0000000000100080: 0x00101067 0x00102025 0x00000000 0x00103007
-  0000000000100c00: 0x000001e3 0x004011e1 0x008020e3
-  0x100ffc: 0x00100063 0x55555067
-  0000000000101120: 0x12340025 0x12341067 0x123420a5 0x0005a3e0
-
-  """
-
-fn run_on(text: Str, input: Str) -> CommandResult {
-  write_file("guest", text)
-  run_command("guest", input: input)
-}
-
-// Returns what's printed for these lines, with the pasted dump as FILE.
-fn pasted_answer(input: Str, exit_code: u8 = 0) -> Text {
-  run = run_on(pasted, input)
-  expect run.exit_code == exit_code and run.stderr == ""
-  run.stdout.trim_suffix("\n")
-}
-
 test "a pasted dump is walked, with each word and where it lies" with scenarios {
   with_tool(() => {
-    expect pasted_answer("w user 0x0804a123") == """
+    expect output_of("pasted", "w user 0x0804a123") == """
       user write of 0x0804a123: directory index 0x020, table index 0x04a, offset 0x123
         directory[0x020]      present, writable, user, table frame 0x00101 (0x00101067 at 0x00100080)
         table 0x00101[0x04a]  present, read-only, user, page frame 0x12342 (0x123420a5 at 0x00101128)
       page fault at 0x0804a123, page table level: write denied (W is clear), error code 0x7
       """
-    expect pasted_answer("r user 0x0804a123").ends_with("\nphysical address 0x12342123")
-    expect pasted_answer("0x08000010").ends_with("\nphysical address 0x55555010")
+    expect output_of("pasted", "r user 0x0804a123").ends_with("\nphysical address 0x12342123")
+    expect output_of("pasted", "0x08000010").ends_with("\nphysical address 0x55555010")
   })
 }
 
 test "a pasted entry that isn't present says only that" with scenarios {
   with_tool(() => {
-    expect pasted_answer("r user 0x0804b000").ends_with("""
+    expect output_of("pasted", "r user 0x0804b000").ends_with("""
 
         table 0x00101[0x04b]  not present (0x0005a3e0 at 0x0010112c)
       page fault at 0x0804b000, page table level: not present (P is clear), error code 0x4
       """)
-    expect pasted_answer("w 0x08800000").ends_with(
+    expect output_of("pasted", "w 0x08800000").ends_with(
       "\npage fault at 0x08800000, directory level: not present (P is clear), error code 0x2"
     )
   })
@@ -610,7 +528,7 @@ test "a pasted entry that isn't present says only that" with scenarios {
 
 test "a word that wasn't pasted is named, and the lines after it are answered" with scenarios {
   with_tool(() => {
-    expect pasted_answer("w user 0x08400000\n0x0804c000\n0x40000000\n", exit_code: 1) == """
+    expect output_of("pasted", "w user 0x08400000\n0x0804c000\n0x40000000\n", exit_code: 1) == """
       user write of 0x08400000: directory index 0x021, table index 0x000, offset 0x000
         directory[0x021]      present, read-only, user, table frame 0x00102 (0x00102025 at 0x00100084)
         table 0x00102[0x000]  unknown
@@ -628,7 +546,7 @@ test "a word that wasn't pasted is named, and the lines after it are answered" w
 
 test "a pasted directory can map 4 MB pages" with scenarios {
   with_tool(() => {
-    expect pasted_answer("w 0xc0100123\n0xc07fffff") == """
+    expect output_of("pasted", "w 0xc0100123\n0xc07fffff") == """
       kernel write of 0xc0100123: directory index 0x300, offset 0x100123
         directory[0x300]      present, writable, kernel only, 4 MB page frame 0x00000 (0x000001e3 at 0x00100c00)
       physical address 0x00100123
@@ -636,10 +554,10 @@ test "a pasted directory can map 4 MB pages" with scenarios {
         directory[0x301]      present, read-only, kernel only, 4 MB page frame 0x00400 (0x004011e1 at 0x00100c04)
       physical address 0x007fffff
       """
-    expect pasted_answer("r user 0xc0100123").ends_with(
+    expect output_of("pasted", "r user 0xc0100123").ends_with(
       "\npage fault at 0xc0100123, directory level: user access denied (U is clear), error code 0x5"
     )
-    expect pasted_answer("0xc0800000", exit_code: 1) == """
+    expect output_of("pasted", "0xc0800000", exit_code: 1) == """
       kernel read of 0xc0800000: directory index 0x302, offset 0x000000
         directory[0x302]      present, writable, kernel only, 4 MB page frame 0x00800 (0x008020e3 at 0x00100c08)
       can't tell: the 4 MB entry has some of bits 21 to 13 set
@@ -649,9 +567,9 @@ test "a pasted directory can map 4 MB pages" with scenarios {
 
 test "a pasted directory can map itself" with scenarios {
   with_tool(() => {
-    expect pasted_answer("0xfffff080").ends_with("\nphysical address 0x00100080")
-    expect pasted_answer("w 0xffc20128").ends_with("\nphysical address 0x00101128")
-    expect pasted_answer("0xfff01123").ends_with("""
+    expect output_of("pasted", "0xfffff080").ends_with("\nphysical address 0x00100080")
+    expect output_of("pasted", "w 0xffc20128").ends_with("\nphysical address 0x00101128")
+    expect output_of("pasted", "0xfff01123").ends_with("""
 
         table 0x00100[0x301]  present, read-only, kernel only, page frame 0x00401 (0x004011e1 at 0x00100c04)
       physical address 0x00401123
@@ -662,7 +580,7 @@ test "a pasted directory can map itself" with scenarios {
 test "an edit can add a heading beside the rows" with scenarios {
   with_editor(() => {
     fake_editor.plan(Visit { saves: pasted + "table 0x00103\n0x001 P-U 0x00777\n" })
-    expect pasted_answer("edit\nr user 0x08c01abc\nr user 0x08c02000\n") == """
+    expect output_of("pasted", "edit\nr user 0x08c01abc\nr user 0x08c02000\n") == """
       Loaded 14 entries in 3 frames, with the directory at 0x00100000.
       user read of 0x08c01abc: directory index 0x023, table index 0x001, offset 0xabc
         directory[0x023]      present, writable, user, table frame 0x00103 (0x00103007 at 0x0010008c)
@@ -694,7 +612,7 @@ test "an entry that's left out under a heading doesn't pass for a word of the gu
       == "  table 0x00101[0x04b]  not present (0x00000000 at 0x0010112c)"
     expect run_on("cr3 0x100000\ndirectory", "0x40000000").stdout.lines()[1]
       == "  directory[0x100]      not present (no entry is written, so 0x00000000 at 0x00100400)"
-    expect pasted_answer("0x08800000").lines()[1]
+    expect output_of("pasted", "0x08800000").lines()[1]
       == "  directory[0x022]      not present (0x00000000 at 0x00100088)"
   })
 }
@@ -758,26 +676,20 @@ test "a row's address needs its 0x or eight digits" with scenarios {
   })
 }
 
-fn sample_answer(input: Str) -> Text {
-  run = run_command("", input: input)
-  expect run.exit_code == 0 and run.stderr == ""
-  run.stdout.trim_suffix("\n")
-}
-
 test "a sized access gives its size, and its first and last physical addresses" with scenarios {
   with_tool(() => {
-    expect sample_answer("w user size=4 0x08049120") == """
+    expect output_of("", "w user size=4 0x08049120") == """
       user write of 4 bytes at 0x08049120: directory index 0x020, table index 0x049, offset 0x120
         directory[0x020]      present, writable, user, table frame 0x00101
         table 0x00101[0x049]  present, writable, user, page frame 0x12341
       physical addresses 0x12341120 to 0x12341123
       """
 
-    unaligned = sample_answer("0xc0101233 SIZE=16")
+    unaligned = output_of("", "0xc0101233 SIZE=16")
     expect unaligned.starts_with("kernel read of 16 bytes at 0xc0101233:")
     expect unaligned.ends_with("\nphysical addresses 0x00401233 to 0x00401242")
-    expect sample_answer("size=1 w user 0x08049120") == sample_answer("w user 0x08049120")
-    expect pasted_answer("w size=8 0xc0100120") == """
+    expect output_of("", "size=1 w user 0x08049120") == output_of("", "w user 0x08049120")
+    expect output_of("pasted", "w size=8 0xc0100120") == """
       kernel write of 8 bytes at 0xc0100120: directory index 0x300, offset 0x100120
         directory[0x300]      present, writable, kernel only, 4 MB page frame 0x00000 (0x000001e3 at 0x00100c00)
       physical addresses 0x00100120 to 0x00100127
@@ -787,23 +699,23 @@ test "a sized access gives its size, and its first and last physical addresses" 
 
 test "a sized access's fault or can't tell keeps its wording and exit code" with scenarios {
   with_tool(() => {
-    expect sample_answer("w user 0x0804a120 size=8") == """
+    expect output_of("", "w user 0x0804a120 size=8") == """
       user write of 8 bytes at 0x0804a120: directory index 0x020, table index 0x04a, offset 0x120
         directory[0x020]      present, writable, user, table frame 0x00101
         table 0x00101[0x04a]  present, read-only, user, page frame 0x12342
       page fault at 0x0804a120, page table level: write denied (W is clear)
       """
-    expect pasted_answer("r user size=2 0x0804b010").ends_with(
+    expect output_of("pasted", "r user size=2 0x0804b010").ends_with(
       "\npage fault at 0x0804b010, page table level: not present (P is clear), error code 0x4"
     )
-    expect pasted_answer("size=4 0x40000000", exit_code: 1)
+    expect output_of("pasted", "size=4 0x40000000", exit_code: 1)
       .ends_with("\ncan't tell: the word at 0x00100400 isn't in the dump")
   })
 }
 
 test "an access that runs over its page's end is answered from both pages" with scenarios {
   with_tool(() => {
-    expect sample_answer("w user size=4 0x08049ffe") == """
+    expect output_of("", "w user size=4 0x08049ffe") == """
       user write of 4 bytes at 0x08049ffe: directory index 0x020, table index 0x049, offset 0xffe
         directory[0x020]      present, writable, user, table frame 0x00101
         table 0x00101[0x049]  present, writable, user, page frame 0x12341
@@ -812,18 +724,18 @@ test "an access that runs over its page's end is answered from both pages" with 
         table 0x00101[0x04a]  present, read-only, user, page frame 0x12342
       page fault at 0x0804a000, page table level: write denied (W is clear)
       """
-    expect sample_answer("r user size=4 0x08049ffe")
+    expect output_of("", "r user size=4 0x08049ffe")
       .ends_with("\nphysical addresses 0x12341ffe to 0x12342001")
     expect run_on(table_text.sample.replace("0x12342", "0x00777"), "size=4 0x08049ffe").stdout
       .ends_with("\nphysical addresses 0x12341ffe to 0x12341fff, then 0x00777000 to 0x00777001\n")
-    expect pasted_answer("size=2 0x08000fff", exit_code: 1)
+    expect output_of("pasted", "size=2 0x08000fff", exit_code: 1)
       .ends_with("\ncan't tell: the word at 0x00101004 isn't in the dump")
   })
 }
 
 test "a fault gives the address of the first byte that fails" with scenarios {
   with_tool(() => {
-    expect sample_answer("r user size=4 0x0804affe") == """
+    expect output_of("", "r user size=4 0x0804affe") == """
       user read of 4 bytes at 0x0804affe: directory index 0x020, table index 0x04a, offset 0xffe
         directory[0x020]      present, writable, user, table frame 0x00101
         table 0x00101[0x04a]  present, read-only, user, page frame 0x12342
@@ -832,12 +744,12 @@ test "a fault gives the address of the first byte that fails" with scenarios {
         table 0x00101[0x04b]  not present, writable, user, page frame 0x12343
       page fault at 0x0804b000, page table level: not present (P is clear)
       """
-    expect sample_answer("w user size=4 0x0804affe")
+    expect output_of("", "w user size=4 0x0804affe")
       .ends_with("\npage fault at 0x0804affe, page table level: write denied (W is clear)")
-    expect pasted_answer("w size=4 0xc03ffffe").ends_with(
+    expect output_of("pasted", "w size=4 0xc03ffffe").ends_with(
       "\npage fault at 0xc0400000, directory level: write denied (W is clear), error code 0x3"
     )
-    expect pasted_answer("r user size=2 0x0804afff").ends_with(
+    expect output_of("pasted", "r user size=2 0x0804afff").ends_with(
       "\npage fault at 0x0804b000, page table level: not present (P is clear), error code 0x4"
     )
   })

@@ -4,7 +4,7 @@ import server/scenarios {
   HostProcess, read_file, remove_file, set_disk_fault, start_command, wait, write_file,
 }
 import ./fake_editor { Visit, temporary_files }
-import ./main as program
+import ./scenes { kept_line, with_editor }
 
 // Each text that's written has its own number, so an answer shows which one it came from.
 data Version { number: Int, has_mistake: Bool }
@@ -45,9 +45,7 @@ fn Version.load_reply(self, is_piped: Bool) -> Reply {
 }
 
 fn Version.unchanged_reply(self) -> Reply {
-  notice = "The table is unchanged. If your editor is still open, make it wait, as in: "
-    + `EDITOR="code --wait"`
-  Reply { stdout: "{notice}\n", stderr: @reply("").stderr }
+  Reply { stdout: "{scenes.unchanged}\n", stderr: @reply("").stderr }
 }
 
 type Action =
@@ -85,10 +83,6 @@ const draft_words = "; what you saved is in "
 const file_error = "pagewalk: couldn't edit the table: "
 const keep_error = "pagewalk: couldn't keep your table: "
 const other_text = "This file isn't the run's."
-
-fn kept_line(path: Str) -> Text {
-  "Your table is in {path}. Give that as FILE to go on with it."
-}
 
 fn kept_path(line: Str) -> Str? {
   (try line.strip_prefix("Your table is in ")).strip_suffix(". Give that as FILE to go on with it.")
@@ -255,7 +249,7 @@ fn Model.check_each_step(self, tool: HostProcess) -> Set<Text> {
 // The starting file is untouched, and each draft outlasts the later edits and the run.
 fn Model.check_files(self, stderr: Str) {
   expect fake_editor.opened() == @opened
-  expect read_file("mine") == first_version.text()
+  expect read_file("first") == first_version.text()
   paths = stderr.lines().filter_map(line => line.cut_text(draft_words).1)
   expect paths.map(path => read_file(path)) == @drafts.map(draft => some(copy draft))
 }
@@ -263,6 +257,11 @@ fn Model.check_files(self, stderr: Str) {
 fn expect_replies(tool: HostProcess, steps: [Step]) {
   expect tool.stdout() == steps.map(step => copy step.reply.stdout).join("")
   expect without_file_names(tool.stderr()) == steps.map(step => copy step.reply.stderr).join("")
+}
+
+fn start_on_first_version(has_terminal: Bool) -> HostProcess {
+  write_file("first", first_version.text())
+  start_command("first", has_piped_output: has_terminal, has_terminal: has_terminal)
 }
 
 type BatchSize = Int where 1 <= it <= 30
@@ -279,7 +278,7 @@ fn check_piped_run(actions: [Action], batch_size: BatchSize) {
     if step.visit is some(visit) { fake_editor.plan(visit) }
   }
 
-  tool = start_command("mine")
+  tool = start_on_first_version(has_terminal: false)
   var sent = 0
   for batch in model.steps.chunks(batch_size) {
     tool.type_text(batch.map(step => "{step.line}\n").join(""))
@@ -318,7 +317,7 @@ fn end_run(tool: HostProcess, ending: Ending) -> Bool {
 // However the run ends, the user still has the text that was last saved.
 fn check_terminal_run(actions: [Action], ending: Ending, has_full_disk: Bool) {
   model = Model(actions, is_piped: false)
-  tool = start_command("mine", has_piped_output: true, has_terminal: true)
+  tool = start_on_first_version(has_terminal: true)
   others = model.check_each_step(tool)
 
   stderr_size = tool.stderr().size
@@ -346,22 +345,11 @@ fn check_terminal_run(actions: [Action], ending: Ending, has_full_disk: Bool) {
   model.check_files(tool.stderr())
 }
 
-fn with_editor(scene: fn()) {
-  scenarios.run(
-    program.main,
-    autostart: false,
-    settings: ["EDITOR=fake", "TERM=dumb"],
-    files: [("mine", first_version.text())],
-    other_programs: _ => fake_editor.run(),
-    scene,
-  )
-}
-
 test "after any two actions, the last text that was saved is walked and reopened" with scenarios {
   (first, second) = (each(Action.all), each(Action.all))
   actions: List<Action> = [first, :walk, second, :walk, :save_nothing]
   is_piped = each(false, true)
-  with_editor(() => if is_piped {
+  with_editor("dumb", () => if is_piped {
     check_piped_run(actions, batch_size: 1)
   } else {
     check_terminal_run(actions, :quit, has_full_disk: false)
@@ -372,7 +360,7 @@ test "whatever became of the kept file, the next edit or the end keeps the text"
   trouble: Action = each(:save_and_fill_disk, :delete_kept_file, :take_kept_name)
   next: Action = each(:walk, :save_mistake, :save_first_table, :save_and_fill_disk)
   (ending, has_full_disk) = (each(Ending.quit, Ending.sigkill), each(false, true))
-  with_editor(() => check_terminal_run([:save_table, trouble, next], ending, has_full_disk))
+  with_editor("dumb", () => check_terminal_run([:save_table, trouble, next], ending, has_full_disk))
 }
 
 type Actions = List<Action> where it.size <= 24
@@ -381,7 +369,7 @@ test "any order of edits and walks agrees with the model, and no editor opens on
   actions: Actions,
   batch_size: BatchSize,
 ) with scenarios {
-  with_editor(() => check_piped_run(actions + [:walk, :save_nothing], batch_size))
+  with_editor("dumb", () => check_piped_run(actions + [:walk, :save_nothing], batch_size))
 }
 
 test "at a terminal, no way of ending loses the last text that was saved" (
@@ -389,12 +377,15 @@ test "at a terminal, no way of ending loses the last text that was saved" (
   ending: Ending,
   has_full_disk: Bool,
 ) with scenarios {
-  with_editor(() => check_terminal_run(actions + [:walk, :save_nothing], ending, has_full_disk))
+  with_editor(
+    "dumb",
+    () => check_terminal_run(actions + [:walk, :save_nothing], ending, has_full_disk),
+  )
 }
 
 test "a piped edit on a full disk is refused, and the table stays as it was" with scenarios {
-  with_editor(() => {
-    tool = start_command("mine")
+  with_editor("dumb", () => {
+    tool = start_on_first_version(has_terminal: false)
     set_disk_fault(:full)
     tool.type_text("edit\n0x123\n")
     tool.close_input()
