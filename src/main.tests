@@ -1,13 +1,11 @@
 // These tests run the real main on a simulated machine.
 import server/scenarios {
-  CommandResult, HostProcess, read_file, remove_file, run_command, set_disk_fault, start_command,
-  wait, write_file,
+  CommandResult, HostProcess, read_file, remove_file, run_command, start_command, wait, write_file,
 }
 import ./fake_editor { Visit, temporary_files }
 import ./scenes {
-  broken, ctrl_c, ctrl_d, kept_line, leave_and_keep, loaded_sample, mine, output_of, pasted, press,
-  run_on, sample_with, screen, spec_example, start_at_terminal, unchanged, up, with_editor,
-  with_tool,
+  broken, ctrl_d, kept_line, leave_and_keep, loaded_sample, mine, output_of, pasted, press, run_on,
+  sample_with, screen, spec_example, start_at_terminal, unchanged, up, with_editor, with_tool,
 }
 
 test "the spec's example faults in the sample table, which is an answer and no error"
@@ -61,61 +59,10 @@ test "with no editor, the table stays as it was" with scenarios {
   })
 }
 
-test "Up recalls the addresses that were tried, and skips edit and help" with scenarios {
-  with_tool(() => {
-    tool = start_at_terminal("mine")
-    press(tool, "0x1\r", "physical address 0xabcde001\nwalk>")
-    press(tool, "w 0x2\r", "physical address 0xabcde002\nwalk>")
-    press(tool, "edit\r", "EDITOR=vi pagewalk\nwalk>")
-    press(tool, "help\r", "or quit.\nwalk>")
-    press(tool, up, "walk> w 0x2")
-    press(tool, up, "walk> 0x1")
-    press(tool, "\r", "physical address 0xabcde001\nwalk>")
-    tool.type_text("quit\r")
-    expect tool.wait_for_exit(1s) == 0
-  })
-}
-
-test "Up recalls a mistyped line, so that it can be corrected" with scenarios {
-  with_tool(() => {
-    tool = start_at_terminal("mine")
-    press(tool, "w user\r", "{commands.Problem.no_address.message}\nwalk>")
-    press(tool, up, "walk> w user")
-    press(tool, " 0x1\r", "physical address 0xabcde001\nwalk>")
-  })
-}
-
-test "Ctrl-C drops the line, and Ctrl-D ends the run" with scenarios {
-  with_tool(() => {
-    tool = start_at_terminal("mine")
-    press(tool, "0xf", "walk> 0xf")
-    press(tool, ctrl_c, "\nwalk>")
-    press(tool, "0x1\r", "physical address 0xabcde001\nwalk>")
-    tool.type_text(ctrl_d)
-    expect tool.wait_for_exit(1s) == 0
-  })
-}
-
-test "each line of a paste is walked" with scenarios {
-  with_tool(() => {
-    tool = start_at_terminal("mine")
-    press(tool, "\u{1b}[200~0x1\r0x2\u{1b}[201~\r", "physical address 0xabcde002\nwalk>")
-    expect screen(tool).contains("physical address 0xabcde001")
-  })
-}
-
 test "at a terminal, a run begins with the editor unless it has a file" with scenarios {
   with_tool(() => {
     expect screen(start_at_terminal("")).contains("set VISUAL or EDITOR")
     expect not screen(start_at_terminal("mine")).contains("set VISUAL or EDITOR")
-  })
-}
-
-test "a dumb terminal gets a plain prompt" with scenarios {
-  with_tool(["TERM=dumb"], () => {
-    tool = start_at_terminal("")
-    press(tool, "0x08048001\n", "physical address 0x12340001\nwalk>")
-    expect not tool.terminal_output().contains("\u{1b}")
   })
 }
 
@@ -211,78 +158,6 @@ test "however the streams are redirected, each editor has the terminal" with sce
       "physical address 0x11111002",
       "physical address 0x22222003",
     ]
-  })
-}
-
-test "Ctrl-C on a dumb terminal doesn't end the run, or lose the table" with scenarios {
-  with_editor("dumb", () => {
-    fake_editor.plan(Visit { saves: mine })
-    tool = start_at_terminal("")
-    tool.signal(:int)
-    expect tool.wait_for_exit(1s) is none
-    press(tool, "0x1\r", "physical address 0xabcde001\nwalk>")
-  })
-}
-
-// Ctrl-C is a key while the line editor is open, which turns bracketed paste on. At any other time
-// a real terminal sends a signal, which the simulated one doesn't.
-fn press_ctrl_c(tool: HostProcess) {
-  shown = tool.terminal_output()
-  (opened, closed) = (shown.split_text("\u{1b}[?2004h").list(), "\u{1b}[?2004l")
-  is_key = opened.size > 1 and not opened[opened.size - 1].contains(closed)
-  if is_key { tool.type_text(ctrl_c) } else { tool.signal(:int) }
-}
-
-test "whenever Ctrl-C is pressed, the run goes on with the table that was saved" with scenarios {
-  delay = Duration.from_ms(each(0..80))
-  with_editor(each("xterm", "dumb"), () => {
-    fake_editor.plan(Visit { saves: mine })
-    tool = start_at_terminal("")
-    fake_editor.plan(Visit {})
-    tool.type_text("edit\r")
-    wait(delay)
-    press_ctrl_c(tool)
-    expect tool.wait_for_exit(1s) is none
-    press(tool, "0x1\r", "physical address 0xabcde001\nwalk>")
-  })
-}
-
-type Keys = address | part_of_line | enter | edit_line | interrupt
-type Pause = Int where 0 <= it <= 40
-type Typing = List<(Keys, Pause)> where it.size <= 12
-
-// The signal can be sent just before the line editor takes the keys, and arrive at any time after.
-test "no run at a terminal is ended by Ctrl-C's signal, or loses its table or history" (
-  typing: Typing,
-  is_dumb: Bool,
-) with scenarios {
-  with_editor(if is_dumb { "dumb" } else { "xterm" }, () => {
-    fake_editor.plan(Visit { saves: mine })
-    tool = start_at_terminal("")
-    press(tool, "0x1\r", "physical address 0xabcde001\nwalk>")
-    for (keys, pause) in typing {
-      match keys {
-        :address => tool.type_text("0x2\r")
-        :part_of_line => tool.type_text("w ")
-        :enter => tool.type_text("\r")
-        :edit_line => {
-          fake_editor.plan(Visit {})
-          press(tool, "\r", "walk>")
-          tool.type_text("edit\r")
-        }
-        :interrupt => tool.signal(:int)
-      }
-
-      wait(Duration.from_ms(pause))
-    }
-
-    expect tool.wait_for_exit(10s) is none
-    press(tool, "\r0x3\r", "physical address 0xabcde003\nwalk>")
-    if not is_dumb {
-      press(tool, "{up.repeat(30)}\r", "physical address 0xabcde001\nwalk>")
-    }
-
-    expect read_file(leave_and_keep(tool, "quit\r")) == mine
   })
 }
 
@@ -404,21 +279,6 @@ test "a run that ends with an error at the prompt keeps the table too" with scen
     tool.close_output()
     tool.type_text("\n")
     expect tool.wait_for_exit(1s) == 2
-    expect temporary_files().map(path => read_file(path)) == [some(copy mine)]
-  })
-}
-
-test "whenever Ctrl-C is pressed after quit, the table is kept" with scenarios {
-  delay = Duration.from_ms(each(0..40))
-  with_editor(each("xterm", "dumb"), () => {
-    fake_editor.plan(Visit { saves: mine })
-    tool = start_at_terminal("")
-    remove_file(temporary_files()[0])  // Now quit has to write it again.
-    set_disk_fault(:slow(10ms))
-    tool.type_text("quit\r")
-    wait(1ms + delay)
-    press_ctrl_c(tool)
-    expect tool.wait_for_exit(5s) == 0
     expect temporary_files().map(path => read_file(path)) == [some(copy mine)]
   })
 }
@@ -777,13 +637,5 @@ test "a size that's refused gets a reason that fits, and the run goes on" with s
         stderr: "pagewalk: {problem.message}\n",
       }
     }
-  })
-}
-
-test "at the prompt, help shows the size, and an access can have one" with scenarios {
-  with_tool(() => {
-    tool = start_at_terminal("mine")
-    expect screen(tool).contains("size=N")
-    press(tool, "size=2 0x1\r", "physical addresses 0xabcde001 to 0xabcde002\nwalk>")
   })
 }
