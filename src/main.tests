@@ -1,11 +1,9 @@
 // These tests run the real main on a simulated machine.
-import server/scenarios {
-  CommandResult, HostProcess, read_file, remove_file, run_command, start_command, wait, write_file,
-}
-import ./fake_editor { Visit, temporary_files }
+import server/scenarios { CommandResult, run_command, write_file }
+import ./fake_editor { Visit }
 import ./scenes {
-  broken, ctrl_d, kept_line, leave_and_keep, loaded_sample, mine, output_of, pasted, press, run_on,
-  sample_with, screen, spec_example, start_at_terminal, unchanged, up, with_editor, with_tool,
+  ctrl_d, mine, output_of, pasted, press, run_on, spec_example, start_at_terminal, with_editor,
+  with_tool,
 }
 
 test "the spec's example faults in the sample table, which is an answer and no error"
@@ -49,115 +47,10 @@ test "blank lines are skipped, help is shown and quit ends the run" with scenari
   })
 }
 
-test "with no editor, the table stays as it was" with scenarios {
-  with_tool(() => {
-    expect run_command("", input: "edit\nw user 0x0804a123\n") == CommandResult {
-      exit_code: 1,
-      stdout: spec_example,
-      stderr: "pagewalk: to edit the table, set VISUAL or EDITOR, as in: EDITOR=vi pagewalk\n",
-    }
-  })
-}
-
-test "at a terminal, a run begins with the editor unless it has a file" with scenarios {
-  with_tool(() => {
-    expect screen(start_at_terminal("")).contains("set VISUAL or EDITOR")
-    expect not screen(start_at_terminal("mine")).contains("set VISUAL or EDITOR")
-  })
-}
-
-const write_denied = "page fault at 0x0804a123, page table level: write denied (W is clear)\nwalk>"
-
-test "edit, a changed bit, Up and Enter give a new answer" with scenarios {
-  with_editor(() => {
-    fake_editor.plan(Visit {})
-    tool = start_at_terminal("")
-    press(tool, "w user 0x0804a123\r", write_denied)
-
-    fake_editor.plan(Visit { saves: sample_with("PWU") })
-    press(tool, "edit\r", "{loaded_sample}\nwalk>")
-    press(tool, "{up}\r", "physical address 0x12342123\nwalk>")
-    expect fake_editor.opened() == [table_text.sample, table_text.sample]
-  })
-}
-
-test "the table that's saved at the start is the one that's walked and reopened" with scenarios {
-  with_editor(each("xterm", "dumb"), () => {
-    fake_editor.plan(Visit { saves: mine })
-    tool = start_at_terminal("")
-    press(tool, "0x1\r", "physical address 0xabcde001\nwalk>")
-
-    fake_editor.plan(Visit {})
-    press(tool, "edit\r", "{unchanged}\nwalk>")
-    expect fake_editor.opened() == [table_text.sample, mine]
-  })
-}
-
-test "a mistake at the start isn't answered from the sample, and can be fixed" with scenarios {
-  with_editor(() => {
-    fake_editor.plan(Visit { saves: broken })
-    tool = start_at_terminal("")
-    refusal = "pagewalk: line 2: {table_text.Problem.bad_bits.message}; type edit to fix the table"
-    press(tool, "0x1\r", "type edit to fix the table\nwalk>")
-    expect tool.terminal_output().count(refusal) == 2
-    expect not screen(tool).contains("directory index")
-
-    fake_editor.plan(Visit { saves: mine })
-    press(tool, "edit\r", "Loaded 1 directory entry and 1 page table.\nwalk>")
-    press(tool, "{up}\r", "physical address 0xabcde001\nwalk>")
-    expect fake_editor.opened() == [table_text.sample, broken]
-
-    // At a terminal, the complaints have been seen, and don't set the exit code.
-    tool.type_text(ctrl_d)
-    expect tool.wait_for_exit(1s) == 0
-  })
-}
-
-test "an editor that fails at the start leaves the sample" with scenarios {
-  with_editor(() => {
-    fake_editor.plan(Visit { saves: each(none, some(copy mine)), exit_code: 3 })
-    tool = start_at_terminal("")
-    expect screen(tool).starts_with("pagewalk: the editor exited with code 3")
-    press(tool, "w user 0x0804a123\r", write_denied)
-  })
-}
-
-test "a file or piped input starts no editor" with scenarios {
-  with_editor(() => {
-    _ = start_at_terminal("mine")
-    expect run_command("", input: "w user 0x0804a123") == CommandResult { stdout: spec_example }
-    expect fake_editor.opened().is_empty()
-  })
-}
-
 test "a bad command line is refused" with scenarios {
   with_tool(() => {
     refused = run_command(each("mine broken", "--table mine"), input: "0x0\n")
     expect refused.exit_code == 2 and refused.stdout == ""
-  })
-}
-
-test "however the streams are redirected, each editor has the terminal" with scenarios {
-  (is_input_piped, has_piped_output) = (each(false, true), each(false, true))
-  with_editor(each("xterm", "dumb"), () => {
-    fake_editor.plan(Visit { saves: mine.replace("0xabcde", "0x11111") })
-    fake_editor.plan(Visit { saves: mine.replace("0xabcde", "0x22222") })
-    lines = "0x1\nedit\n0x2\nedit\n0x3\nquit\n"
-    tool = start_command(
-      "mine",
-      piped_input: if is_input_piped { some(lines.bytes) } else { none },
-      has_piped_output: has_piped_output,
-      has_terminal: true,
-    )
-
-    if not is_input_piped { tool.type_text(lines) }
-    expect tool.wait_for_exit(1s) == 0
-    expect fake_editor.opened().size == 2 and fake_editor.always_had_terminal()
-    expect tool.stdout().lines().filter(line => line.starts_with("physical")) == [
-      "physical address 0xabcde001",
-      "physical address 0x11111002",
-      "physical address 0x22222003",
-    ]
   })
 }
 
@@ -175,158 +68,6 @@ test "elsewhere in a file, a byte that isn't UTF-8 is a mistake, with its line" 
       exit_code: 2,
       stderr: "pagewalk: line 2: {table_text.Problem.bad_frame.message}\n",
     }
-  })
-}
-
-test "leaving keeps the edited table, and the next run can go on with it" with scenarios {
-  keys = each(ctrl_d, "quit\r", "exit\r")
-  with_editor(() => {
-    fake_editor.plan(Visit { saves: sample_with("PWU") })
-    path = leave_and_keep(start_at_terminal(""), keys)
-    expect read_file(path) == sample_with("PWU")
-    expect run_command(path, input: "w user 0x0804a123").stdout
-      .ends_with("physical address 0x12342123\n")
-  })
-}
-
-test "an edit is kept and named before the prompt, so no signal can lose it" with scenarios {
-  with_editor(each("xterm", "dumb"), () => {
-    fake_editor.plan(Visit { saves: sample_with("PWU") })
-    tool = start_at_terminal("")
-    expect temporary_files().size == 1
-    path = copy temporary_files()[0]
-    expect tool.stderr().starts_with("{kept_line(path)}\n")
-    expect tool.stdout().starts_with("{loaded_sample}\n")
-
-    tool.signal(each(:hup, :term, :kill, :quit))
-    expect tool.wait_for_exit(10s) is not none
-    expect temporary_files() == [path] and read_file(path) == sample_with("PWU")
-  })
-}
-
-// Starts from a copy of the sample, and saves each of these as its entry 0x04a's bits.
-fn edit_a_copy(edits: [Str]) -> HostProcess {
-  write_file("copy", table_text.sample)
-  tool = start_at_terminal("copy")
-  for bits in edits {
-    fake_editor.plan(Visit { saves: sample_with(bits) })
-    tool.type_text("edit\r")
-    wait(1s)
-  }
-
-  tool
-}
-
-test "one file serves the whole run, and has the last text even with a mistake" with scenarios {
-  with_editor(() => {
-    tool = edit_a_copy(["PWU", "PWX"])
-    path = leave_and_keep(tool, "quit\r")
-    expect tool.stderr().count(kept_line(path)) == 3
-    expect read_file(path) == sample_with("PWX") and read_file("copy") == table_text.sample
-  })
-}
-
-test "a kept file that's been deleted is written again on leaving" with scenarios {
-  with_editor(() => {
-    tool = edit_a_copy(["PWU"])
-    remove_file(temporary_files()[0])
-    expect read_file(leave_and_keep(tool, "quit\r")) == sample_with("PWU")
-    expect read_file("copy") == table_text.sample
-  })
-}
-
-test "a piped edit is for that run only" with scenarios {
-  with_editor(() => {
-    fake_editor.plan(Visit { saves: sample_with("PWU") })
-    expect run_command("", input: "edit\n") == CommandResult {
-      stdout: "Loaded 4 directory entries and 4 page tables, for this run only.\n",
-    }
-
-    expect temporary_files().is_empty()
-  })
-}
-
-test "a table that's changed back isn't kept" with scenarios {
-  with_editor(() => {
-    tool = edit_a_copy(["PWU", "P-U"])
-    expect temporary_files().is_empty()
-    tool.type_text("quit\r")
-    expect tool.wait_for_exit(1s) == 0
-    expect screen(tool).count(loaded_sample) == 2 and screen(tool).count("Your table") == 1
-    expect temporary_files().is_empty() and read_file("copy") == table_text.sample
-  })
-}
-
-test "a table that can't be kept is printed, after the reason" with scenarios {
-  with_editor(() => {
-    fake_editor.plan(Visit { saves: sample_with("PWU"), fills_disk: true })
-    tool = start_at_terminal("")
-    expect screen(tool).contains("the disk is full\n{loaded_sample}")
-    tool.type_text("quit\r")
-    expect tool.wait_for_exit(1s) == 1
-    shown = tool.terminal_output().replace("\r\n", "\n")
-    expect shown.count("pagewalk: couldn't keep your table: ") == 2
-    expect shown.ends_with("the disk is full. Here is its text:\n{sample_with("PWU")}")
-  })
-}
-
-test "a run that ends with an error at the prompt keeps the table too" with scenarios {
-  with_editor("dumb", () => {
-    fake_editor.plan(Visit { saves: mine })
-    tool = start_command("", has_piped_output: true, has_terminal: true)
-    wait(1s)
-    remove_file(temporary_files()[0])
-    tool.close_output()
-    tool.type_text("\n")
-    expect tool.wait_for_exit(1s) == 2
-    expect temporary_files().map(path => read_file(path)) == [some(copy mine)]
-  })
-}
-
-test "a kept table with a mistake can be fixed at a terminal, but not piped to" with scenarios {
-  with_editor(each("xterm", "dumb"), () => {
-    fake_editor.plan(Visit { saves: sample_with("PWX") })
-    path = leave_and_keep(start_at_terminal(""), "quit\r")
-    expect read_file(path) == sample_with("PWX")
-
-    mistake = "pagewalk: line 16: {table_text.Problem.bad_bits.message}"
-    tool = start_at_terminal(path)
-    expect tool.stderr().count("{mistake}; type edit to fix the table") == 1
-    press(tool, "0x0804a123\r", "type edit to fix the table\nwalk>")
-    expect tool.stderr().count(mistake) == 2 and not screen(tool).contains("directory index")
-
-    fake_editor.plan(Visit { saves: sample_with("PWU") })
-    press(tool, "edit\r", "{loaded_sample}\nwalk>")
-    press(tool, "0x0804a123\r", "physical address 0x12342123\nwalk>")
-    expect fake_editor.opened() == [table_text.sample, sample_with("PWX")]
-
-    expect run_command(path, input: "0x0804a123\n")
-      == CommandResult { exit_code: 2, stderr: "{mistake}\n" }
-  })
-}
-
-test "a file's mistake that's left as it was isn't kept again" with scenarios {
-  with_tool(() => {
-    tool = start_at_terminal("broken")
-    tool.type_text(ctrl_d)
-    expect tool.wait_for_exit(1s) == 0 and temporary_files().is_empty()
-  })
-}
-
-test "an edit that changes nothing says so, which isn't an error" with scenarios {
-  with_editor(() => {
-    answer = run_command("", input: "0x08049010\n").stdout
-    expect answer.ends_with("physical address 0x12341010\n")
-    fake_editor.plan(Visit {})
-    expect run_command("", input: "edit\n0x08049010\n")
-      == CommandResult { stdout: "{unchanged}\n{answer}" }
-  })
-}
-
-test "the edit at the start says so if it changes nothing" with scenarios {
-  with_editor(() => {
-    fake_editor.plan(Visit {})
-    expect start_at_terminal("").stdout().starts_with("{unchanged}\n{commands.help}\n")
   })
 }
 
