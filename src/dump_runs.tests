@@ -211,3 +211,40 @@ test "a row's address needs its 0x or eight digits" with scenarios {
     }
   })
 }
+
+test "an edit can take cr3 away, and an earlier can't tell still sets the exit code"
+    with scenarios {
+  with_editor(() => {
+    fake_editor.plan(Visit { saves: "" })
+    expect run_on("cr3 0x5000", "0x0\nedit\n0x0\n") == CommandResult {
+      exit_code: 1,
+      stdout: """
+        kernel read of 0x00000000: directory index 0x000, table index 0x000, offset 0x000
+          directory[0x000]      unknown
+        can't tell: the word at 0x00005000 isn't in the dump
+        Loaded 0 directory entries and 0 page tables, for this run only.
+        kernel read of 0x00000000: directory index 0x000, table index 0x000, offset 0x000
+          directory[0x000]      not present (no entry is written for this index)
+        page fault at 0x00000000, directory level: not present (P is clear)
+
+        """,
+    }
+  })
+}
+
+test "a row that's unaligned or empty is only taken for a row with cr3" with scenarios {
+  (row, reason) = each(
+    ("0x1122: 0x12340025", "a row's address has to be a multiple of 4"),
+    ("0x1120:", "a row needs at least one word after its address"),
+  )
+
+  with_tool(() => {
+    expect run_on("cr3 0x0\n{row}", "0x0\n")
+      == CommandResult { exit_code: 2, stderr: "pagewalk: line 2: {reason}\n" }
+    expect run_on("directory\n{row}", "0x0\n") == CommandResult {
+      exit_code: 2,
+      stderr: `pagewalk: line 2: expected "directory", "table FRAME" or an entry, `
+        + "such as \"0x020 PWU 0x00101\"\n",
+    }
+  })
+}

@@ -143,3 +143,24 @@ test "a piped edit is for that run only" with scenarios {
     expect temporary_files().is_empty()
   })
 }
+
+test "a run that begins with a kept file keeps its edits in another" with scenarios {
+  with_editor(() => {
+    first = leave_and_keep(edit_a_copy(["PWU"]), "quit\r")
+    tool = start_at_terminal(first)
+    fake_editor.plan(Visit { saves: sample_with("P-U") })
+    press(tool, "edit\r", "{loaded_sample}\nwalk>")
+    [second] = temporary_files().filter(path => path != first) else panic("there's no second file")
+    expect tool.stderr().contains(kept_line(second))
+    expect read_file(second) == sample_with("P-U") and read_file(first) == sample_with("PWU")
+
+    fake_editor.plan(Visit { saves: sample_with("PWU") })
+    tool.type_text("edit\r")
+    wait(1s)
+    expect temporary_files() == [first]
+
+    tool.type_text("quit\r")
+    expect tool.wait_for_exit(1s) == 0 and tool.stderr().count("Your table") == 1
+    expect temporary_files() == [first] and read_file(first) == sample_with("PWU")
+  })
+}

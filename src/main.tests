@@ -36,6 +36,36 @@ test "a line that's refused doesn't stop the rest, but sets the exit code" with 
   })
 }
 
+test "each kind of unclear line gets its own reason" with scenarios {
+  input = """
+    x 0x1
+    0x100000000
+    0x1 0x2
+    r w 0x1
+    user kernel 0x1
+    size=3 0x1
+    size=2 size=2 0x1
+    size=2 0xffffffff
+    """
+
+  with_tool(() => {
+    expect run_command("", input: input) == CommandResult {
+      exit_code: 1,
+      stderr: """
+        pagewalk: expected r or w, user or kernel, and an address with its 0x (try help)
+        pagewalk: an address has to be from 0x00000000 to 0xffffffff
+        pagewalk: give just one address
+        pagewalk: give just one of r and w
+        pagewalk: give just one of user and kernel
+        pagewalk: a size has to be size=1, size=2, size=4, size=8 or size=16
+        pagewalk: give just one size
+        pagewalk: this access runs past address 0xffffffff
+
+        """,
+    }
+  })
+}
+
 test "blank lines are skipped, help is shown and quit ends the run" with scenarios {
   with_tool(() => {
     expect run_command("", input: "\nhelp\nquit\n0x0\n")

@@ -107,3 +107,36 @@ test "a size that's refused gets a reason that fits, and the run goes on" with s
     }
   })
 }
+
+test "an access can run from a 4 MB page into an entry that's left out, or one that's listed"
+    with scenarios {
+  text = "cr3 0x5000\n0x5000: 0x00800087 0x00006007\ntable 0x6\n"
+  with_tool(() => {
+    expect run_on(text, "w user size=4 0x003ffffe") == CommandResult {
+      stdout: """
+        user write of 4 bytes at 0x003ffffe: directory index 0x000, offset 0x3ffffe
+          directory[0x000]      present, writable, user, 4 MB page frame 0x00800 (0x00800087 at 0x00005000)
+        continues in the next page at 0x00400000: directory index 0x001, table index 0x000, offset 0x000
+          directory[0x001]      present, writable, user, table frame 0x00006 (0x00006007 at 0x00005004)
+          table 0x00006[0x000]  not present (no entry is written, so 0x00000000 at 0x00006000)
+        page fault at 0x00400000, page table level: not present (P is clear), error code 0x6
+
+        """,
+    }
+
+    expect run_on(text + "0x000 PWU 0xc00", "w user size=4 0x003ffffe").stdout
+      .ends_with("\nphysical addresses 0x00bffffe to 0x00c00001\n")
+  })
+}
+
+test "an access can run into a table that isn't written" with scenarios {
+  text = "directory\n0x0 PWU 0x1\n0x1 PWU 0x2\ntable 0x1\n0x3ff PWU 0x7\n"
+  with_tool(() => {
+    lines = run_on(text, "size=2 0x003fffff").stdout.lines()
+    expect lines.size == 7
+      and lines[5..] == [
+        "  table 0x00002[0x000]  not present (no table is written for this frame)",
+        "page fault at 0x00400000, page table level: not present (P is clear)",
+      ]
+  })
+}
