@@ -3,9 +3,7 @@
 import sys, time
 
 sys.dont_write_bytecode = True
-from on_terminal import Run
-
-UP = "\x1b[A"
+from on_terminal import CTRL_C, UP, Run
 
 
 def start(lines):
@@ -32,7 +30,7 @@ def expect_going_on(run):
 stalled = [start("0x08049120\r" * 100), start("0x1000\r" * 500), start("w 0x0\r" * 300)]
 time.sleep(1)
 for run in stalled:
-    run.type("\x03")
+    run.type(CTRL_C)
 time.sleep(8)
 for run in stalled:
     run.read(1)
@@ -43,5 +41,5 @@ for answered in range(0, 480, 8):
     run = start("0x1000\r" * 500)
     for _ in range(answered):
         run.expect("page fault")
-    run.type("\x03")
+    run.type(CTRL_C)
     expect_going_on(run)

@@ -3,7 +3,7 @@
 import os, shutil, signal, sys
 
 sys.dont_write_bytecode = True
-from on_terminal import Run
+from on_terminal import CTRL_C, Run
 
 
 def start(term, *command):
@@ -41,7 +41,7 @@ for term in "dumb", "xterm":
         run.expect_kept()
 
     run = start(term, '"$PROGRAM" 2>&1 | tee log')
-    run.type("\x03")
+    run.type(CTRL_C)
     run.close()
     run.expect_kept()
 

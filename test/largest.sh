@@ -38,9 +38,11 @@ awk 'BEGIN {
 grep '^physical' out | cmp - expected
 
 # At a terminal, all of the edited table is kept.
-if script --version 2>&1 | grep -q util-linux; then
-  mkdir kept
-  export TMPDIR="$PWD/kept" EDITOR='echo "# edited" >>' TERM=dumb SHELL=/bin/sh
-  printf 'edit\rquit\r' | timeout 50 script -qec '"$PROGRAM" table' /dev/null > screen
-  echo '# edited' | cat table - | cmp - kept/*
-fi
+PYTHONPATH=$(dirname "$0") python3 -B - <<'END'
+from on_terminal import Run
+
+run = Run("dumb", 'exec "$PROGRAM" table', editor='echo "# edited" >>')
+run.type("edit\rquit\r")
+assert run.exit_code() == 0
+run.expect_kept(open("table").read() + "# edited\n")
+END
