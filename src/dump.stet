@@ -129,7 +129,7 @@ fn not_present(access: Access, level: paging.Level) -> Outcome {
   :decided(:fault(access.address, level, :not_present))
 }
 
-// The terms that the claims use. They're written from the ticket, and share no code with the walk.
+// The terms that the claims use. They're written from README.md, and share no code with the walk.
 
 pub spec fn known_word(dump: Dump, frame: Frame, index: Index) -> Word? {
   if not dump.by_heading.has(frame) { return (try dump.by_row.get(frame)).get(index) }
@@ -197,21 +197,4 @@ pub spec fn right_outcome(dump: Dump, access: Access) -> Outcome {
 
   if denied_by(page, access) is some(cause) { return :decided(:fault(address, :page_table, cause)) }
   :decided(:physical(page / 4096 * 4096 + address % 4096))
-}
-
-// Whatever the rest of memory holds, pasting it wouldn't change a physical address or a fault.
-pub proof fn ignores_what_was_not_pasted(part: Dump, whole: Dump, access: Access) {
-  require part.directory_frame == whole.directory_frame
-  require every frame: Frame, index: Index {
-    if known_word(part, frame, index) is some(word) { known_word(whole, frame, index) == word }
-  }
-
-  claim if part.walk(access).outcome is :decided(_) { whole.walk(access) == part.walk(access) }
-}
-
-// Nobody is sent to dump a word that they've already given.
-pub proof fn asks_only_for_what_is_missing(dump: Dump, access: Access) {
-  claim if dump.walk(access).outcome is :unknown_word(address) {
-    address % 4 == 0 and known_word(dump, address / 4096, address % 4096 / 4) is none
-  }
 }

@@ -217,6 +217,15 @@ spec fn outcome_words(outcome: Outcome) -> [u8] {
   }
 }
 
+spec fn cause_words(cause: Cause) -> Str {
+  match cause {
+    :not_present => "not present (P is clear)"
+    :write => "write denied (W is clear)"
+    :user => "user access denied (U is clear)"
+    :write_and_user => "write and user access denied (W and U are clear)"
+  }
+}
+
 spec fn range_words(range: Range) -> [u8] {
   "{hex.address(range.first)} to {hex.address(range.last)}"
 }

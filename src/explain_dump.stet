@@ -103,7 +103,7 @@ fn error_code(cause: Cause, access: Access) -> Int {
   Int(cause != :not_present) + 2 * Int(access.is_write) + 4 * Int(access.is_user)
 }
 
-// The terms that the claims use. They're written from the ticket, and share only hex.stet with the
+// The terms that the claims use. They're written from README.md, and share only hex.stet with the
 // code.
 
 spec fn leads_to_table(known: Word?) -> Bool {
@@ -196,15 +196,6 @@ spec fn dump_outcome_words(outcome: dump.Outcome, access: Access) -> [u8] {
     }
     :unknown_word(address) => "can't tell: the word at {hex.address(address)} isn't in the dump"
     :depends_on_processor => "can't tell: the 4 MB entry has some of bits 21 to 13 set"
-  }
-}
-
-spec fn cause_words(cause: Cause) -> Str {
-  match cause {
-    :not_present => "not present (P is clear)"
-    :write => "write denied (W is clear)"
-    :user => "user access denied (U is clear)"
-    :write_and_user => "write and user access denied (W and U are clear)"
   }
 }
 

@@ -201,7 +201,7 @@ pub proof fn refuses_a_cut_word(whole: Str, cut: Str) {
 
 // However much of its front a good row's address loses, the row isn't put anywhere else.
 pub proof fn never_moves_a_cut_row(address: Str, cut: Str, words: [Str]) {
-  require not address.has('X') and address.ends_with(cut)
+  require address.ends_with(cut)
   claim if parse_row(address, words) returns whole and parse_row(cut, words) returns rest {
     rest.start == whole.start
   }

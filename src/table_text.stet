@@ -140,8 +140,6 @@ fn parse_line(line: Str, has_cr3: Bool) -> Line {
 
 // A row whose address or word has the wrong length still looks like one.
 fn looks_like_row(address: Str, words: [Str]) -> Bool {
-  proved require not address.has('X')
-
   _ = parse_row(address, words) catch problem {
     return problem is :short_row_address | :bad_word
       and not words.is_empty()
@@ -152,7 +150,6 @@ fn looks_like_row(address: Str, words: [Str]) -> Bool {
 }
 
 fn parse_row(address: Str, words: [Str]) -> Row {
-  proved require not address.has('X')
   claim succeeds == (row_meaning(address, words) is not none)
   claim if succeeds { row_meaning(address, words) == result }
 
