@@ -100,7 +100,8 @@ pub fn parse(text: Str) -> Contents {
       word_in(builder.by_row, address) == written_word(lines[..at], address)
     }
 
-    builder.add(parse_line(line, has_cr3: builder.cr3_frame is not none)) catch problem {
+    builder.add(parse_line(line)) catch found {
+      problem = if builder.cr3_frame is none { reason_without_cr3(found, line) } else { found }
       fail Mistake { line_number: at + 1, problem }
     }
   }
@@ -112,41 +113,44 @@ pub fn parse(text: Str) -> Contents {
   }
 }
 
-// has_cr3 only chooses the reason for a mistake. Without cr3, a line that doesn't look like a row
-// is taken for a faulty heading or entry.
-fn parse_line(line: Str, has_cr3: Bool) -> Line {
+// Fails with the reason that fits a text with cr3.
+fn parse_line(line: Str) -> Line {
   claim succeeds == (meaning(line) is not none)
   claim if succeeds { meaning(line) == result }
 
   // Some editors show a lone CR as a line break, and a comment would then hide the lines after it.
   if line.trim().has('\r') { fail Problem.inner_return }
 
-  (content, _comment) = line.cut('#')
-  lower = content.lower_ascii()
-  words = lower.words().list()
+  content = content_of(line)
+  words = content.words().list()
   match words {
     [] => :blank
-    [first, ..]
-      if first.strip_suffix(":") is some(address)
-        and (has_cr3 or looks_like_row(address, words[1..])) => :row(parse_row(address, words[1..]))
+    [first, ..] if first.strip_suffix(":") is some(address) => :row(parse_row(address, words[1..]))
     ["cr3", value] => :cr3(parse_cr3(value) >> 12)
     ["cr3", ..] => fail Problem.bad_cr3
     ["directory"] => :heading(:directory)
     ["table", frame] => :heading(:page_table(parse_frame(frame)))
     [index, bits, frame] => :entry(parse_index(index), parse_entry(bits, frame))
-    else => fail if has_cr3 { Problem.unknown_in_dump } else { Problem.unknown_line }
+    else => fail Problem.unknown_in_dump
   }
 }
 
-// A row whose address or word has the wrong length still looks like one.
-fn looks_like_row(address: Str, words: [Str]) -> Bool {
-  _ = parse_row(address, words) catch problem {
-    return problem is :short_row_address | :bad_word
-      and not words.is_empty()
-      and words.all(word => word.starts_with("0x"))
-  }
+// Drops the comment, and puts the rest in lower case.
+fn content_of(line: Str) -> Text { line.cut('#').0.lower_ascii() }
 
-  true
+// Without cr3, a line such as "0x020: PWU 0x1" is more likely a slip in an entry than a row. So a
+// faulty row only keeps its reason if that's a number's length, and all its words have their 0x.
+fn reason_without_cr3(problem: Problem, line: Str) -> Problem {
+  content = content_of(line)
+  words = content.words().list()
+  has_0x_words = words.size > 1 and words[1..].all(word => word.starts_with("0x"))
+  match problem {
+    :unknown_in_dump => :unknown_line
+    :short_row_address | :bad_word if has_0x_words => problem
+    :short_row_address | :bad_word | :bad_row_address | :unaligned_row | :empty_row
+      | :row_past_end => if words.size == 3 { :bad_index } else { :unknown_line }
+    else => problem
+  }
 }
 
 fn parse_row(address: Str, words: [Str]) -> Row {

@@ -127,6 +127,14 @@ test "without cr3, a row asks for it, and other lines with a colon are faulty he
   expect_mistake("directory\n{each("0x020", "20")}: PWU 0x1", 2, :bad_index)
 }
 
+test "without cr3, each kind of faulty row is a faulty entry if it has three parts, or else unknown" {
+  start = each("0x1122: 0x00000001", "g0: 0x00000001", "20: 1", "0x0: 00000001")
+  expect_mistake("directory\n{start} 0x00000002 # comment", 2, :bad_index)
+  expect_mistake("directory\n{start} # comment", 2, :unknown_line)
+  expect_mistake("directory\n0xfffffffc: 0x00000001 0x00000002", 2, :bad_index)
+  expect_mistake("directory\n0xfffffffc:{" 0x00000001".repeat(3)}", 2, :unknown_line)
+}
+
 test "a row's address without 0x has at least eight digits, with cr3 or without" {
   address = each("0", "2").repeat(each(0..8))
   expect_mistake("{each("cr3 0x0", "directory")}\n{address}: 0x00000001", 2, :short_row_address)
