@@ -1,5 +1,5 @@
 // What's known of a real guest's physical memory, and the walk that reads its entries from there.
-import ./paging { Access, Address, Entries, Entry, Frame, Index }
+import ./paging { Access, Address, Entries, Entry, Frame, Index, Outcome }
 
 pub type Word = Int where 0 <= it <= 0xffff_ffff
 pub type Rows = Map<Frame, Map<Index, Word>>
@@ -10,8 +10,6 @@ pub data Dump { directory_frame: Frame, by_heading: Map<Frame, Entries>, by_row:
 
 // One word that a walk needed, which is none if it's unknown.
 pub data Reading { frame: Frame, index: Index, word: Word? }
-
-pub type Outcome = decided(paging.Outcome) | unknown_word(Address) | depends_on_processor
 
 pub data Walk { directory: Reading, page_table: Reading? = none, outcome: Outcome }
 
@@ -111,22 +109,20 @@ pub fn Dump.walk(self, access: Access) -> Walk {
 
 fn large_page_outcome(access: Access, word: Word) -> Outcome {
   if has_reserved_bits(word) { return :depends_on_processor }
-  if decode(word).denial(access) is some(cause) {
-    return :decided(:fault(access.address, :directory, cause))
-  }
+  if decode(word).denial(access) is some(cause) { return :fault(access.address, :directory, cause) }
 
-  :decided(:physical((large_page_frame(word) << 12) | large_offset(access.address)))
+  :physical((large_page_frame(word) << 12) | large_offset(access.address))
 }
 
 // The directory's permissions wait for the table's word, since a missing page is blamed first.
 fn small_page_outcome(access: Access, parent: Entry, page_table: Reading) -> Outcome {
   page = decode(page_table.word else return :unknown_word(page_table.address()))
   if not page.is_present { return not_present(access, :page_table) }
-  :decided(paging.check_permissions(access, parent, page))
+  paging.check_permissions(access, parent, page)
 }
 
 fn not_present(access: Access, level: paging.Level) -> Outcome {
-  :decided(:fault(access.address, level, :not_present))
+  :fault(access.address, level, :not_present)
 }
 
 // The terms that the claims use. They're written from README.md, and share no code with the walk.
@@ -177,24 +173,20 @@ pub spec fn right_outcome(dump: Dump, access: Access) -> Outcome {
   parent = selected_directory_word(dump, address)
     else return :unknown_word(dump.directory_frame * 4096 + address / 0x40_0000 * 4)
 
-  if not entry_of(parent).is_present { return :decided(:fault(address, :directory, :not_present)) }
+  if not entry_of(parent).is_present { return :fault(address, :directory, :not_present) }
   if has_bit_7(parent) {
     if parent / 0x2000 % 512 != 0 { return :depends_on_processor }
-    if denied_by(parent, access) is some(cause) {
-      return :decided(:fault(address, :directory, cause))
-    }
+    if denied_by(parent, access) is some(cause) { return :fault(address, :directory, cause) }
 
-    return :decided(:physical(parent / 0x40_0000 * 0x40_0000 + address % 0x40_0000))
+    return :physical(parent / 0x40_0000 * 0x40_0000 + address % 0x40_0000)
   }
 
   page = selected_table_word(dump, address)
     else return :unknown_word(parent / 4096 * 4096 + address / 4096 % 1024 * 4)
 
-  if not entry_of(page).is_present { return :decided(:fault(address, :page_table, :not_present)) }
-  if denied_by(parent, access) is some(cause) {
-    return :decided(:fault(address, :directory, cause))
-  }
+  if not entry_of(page).is_present { return :fault(address, :page_table, :not_present) }
+  if denied_by(parent, access) is some(cause) { return :fault(address, :directory, cause) }
 
-  if denied_by(page, access) is some(cause) { return :decided(:fault(address, :page_table, cause)) }
-  :decided(:physical(page / 4096 * 4096 + address % 4096))
+  if denied_by(page, access) is some(cause) { return :fault(address, :page_table, cause) }
+  :physical(page / 4096 * 4096 + address % 4096)
 }

@@ -23,16 +23,16 @@ test "a walk reads the two words that the address selects" {
     == Walk {
       directory: Reading { frame: 0x100, index: 0x020, word: 0x10_1007 },
       page_table: Reading { frame: 0x101, index: 0x04a, word: 0x1234_5007 },
-      outcome: :decided(:physical(0x1234_5123)),
+      outcome: :physical(0x1234_5123),
     }
 }
 
 test "bits 0, 1 and 2 are P, W and U, and the other flags are ignored" {
-  expect outcome(0x10_1f7f, 0x1234_5fff) == :decided(:physical(0x1234_5123))
-  expect outcome(0x10_1ffe, 0x1234_5007) == :decided(:fault(address, :directory, :not_present))
-  expect outcome(0x10_1001, 0x1234_5ffe) == :decided(:fault(address, :page_table, :not_present))
-  expect outcome(0x10_1005, 0x1234_5003) == :decided(:fault(address, :directory, :write))
-  expect outcome(0x10_1007, 0x1234_5003) == :decided(:fault(address, :page_table, :user))
+  expect outcome(0x10_1f7f, 0x1234_5fff) == :physical(0x1234_5123)
+  expect outcome(0x10_1ffe, 0x1234_5007) == :fault(address, :directory, :not_present)
+  expect outcome(0x10_1001, 0x1234_5ffe) == :fault(address, :page_table, :not_present)
+  expect outcome(0x10_1005, 0x1234_5003) == :fault(address, :directory, :write)
+  expect outcome(0x10_1007, 0x1234_5003) == :fault(address, :page_table, :user)
 }
 
 test "a walk stops at a word that's unknown, even if the directory denies the access" {
@@ -55,21 +55,21 @@ test "an entry under a heading is a word, and one that isn't listed there is 0" 
 
 test "the directory can serve as a page table" {
   access = user_write(0xffff_f080)
-  expect dump_with([(0x10_0ffc, 0x10_0007)]).walk(access).outcome == :decided(:physical(0x10_0080))
+  expect dump_with([(0x10_0ffc, 0x10_0007)]).walk(access).outcome == :physical(0x10_0080)
 }
 
 test "a 4 MB entry decides the access alone, and its bit 12 is ignored" {
   expect dump_with([(0x10_0080, 0xffc0_1fff)]).walk(user_write(address)) == Walk {
     directory: Reading { frame: 0x100, index: 0x020, word: 0xffc0_1fff },
-    outcome: :decided(:physical(0xffc4_a123)),
+    outcome: :physical(0xffc4_a123),
   }
 
-  expect outcome(0x40_0085, 0) == :decided(:fault(address, :directory, :write))
-  expect outcome(0x40_0081, 0) == :decided(:fault(address, :directory, :write_and_user))
+  expect outcome(0x40_0085, 0) == :fault(address, :directory, :write)
+  expect outcome(0x40_0081, 0) == :fault(address, :directory, :write_and_user)
 }
 
 test "any of bits 21 to 13 leaves a present 4 MB entry undecided, whatever it allows" {
   bit = 1 << each(13..=21)
   expect outcome(bit | each(0x87, 0x81), 0) == :depends_on_processor
-  expect outcome(bit | 0x86, 0) == :decided(:fault(address, :directory, :not_present))
+  expect outcome(bit | 0x86, 0) == :fault(address, :directory, :not_present)
 }

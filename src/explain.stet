@@ -3,8 +3,8 @@ part explain_dump
 
 import ./dump { Dump, Reading, Word }
 import ./hex
-import ./paging { Access, Address, Cause, Entry, Level, Outcome, Range, Step, Tables }
-import ./span
+import ./paging { Access, Address, Cause, Entry, Level, Step, Tables }
+import ./span { Outcome, Range }
 
 const continuation = "continues in the next page at"
 
@@ -106,11 +106,14 @@ fn outcome_line(outcome: Outcome) -> Text {
   claim result == outcome_words(outcome)
 
   match outcome {
-    :physical(address) => "physical address {hex.address(address)}"
+    :of_byte(:physical(address)) => "physical address {hex.address(address)}"
     :one_range(range) => "physical addresses {range_text(range)}"
     :two_ranges(head, tail) => "physical addresses {range_text(head)}, then {range_text(tail)}"
-    :fault(address, level, cause) =>
+    :of_byte(:fault(address, level, cause)) =>
       "page fault at {hex.address(address)}, {level_name(level)} level: {reason(cause)}"
+    :of_byte(:unknown_word(address)) =>
+      "can't tell: the word at {hex.address(address)} isn't in the dump"
+    :of_byte(:depends_on_processor) => "can't tell: the 4 MB entry has some of bits 21 to 13 set"
   }
 }
 
@@ -207,13 +210,16 @@ spec fn one_byte_words(first: Entry?, second: Entry?, access: Access) -> [u8] {
 
 spec fn outcome_words(outcome: Outcome) -> [u8] {
   match outcome {
-    :physical(address) => "physical address {hex.address(address)}"
+    :of_byte(:physical(address)) => "physical address {hex.address(address)}"
     :one_range(range) => "physical addresses ".bytes + range_words(range)
     :two_ranges(head, tail) =>
       "physical addresses ".bytes + range_words(head) + ", then " + range_words(tail)
-    :fault(address, level, cause) => "page fault at {hex.address(address)}, ".bytes
+    :of_byte(:fault(address, level, cause)) => "page fault at {hex.address(address)}, ".bytes
       + (if level == :directory { "directory level: " } else { "page table level: " })
       + cause_words(cause)
+    :of_byte(:unknown_word(address)) =>
+      "can't tell: the word at {hex.address(address)} isn't in the dump"
+    :of_byte(:depends_on_processor) => "can't tell: the 4 MB entry has some of bits 21 to 13 set"
   }
 }
 

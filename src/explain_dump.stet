@@ -8,7 +8,7 @@ pub fn dump_walk(memory: Dump, access: Access) -> Answer {
   spec followed = span.through_dump(memory, access)
 
   claim never panics
-  claim result.is_decided == (followed.outcome is :decided(_))
+  claim result.is_decided == span.is_certain(followed.outcome)
   claim result.lines
     == dump_page_words(memory, opening_words(access), access.address)
       + (if followed.second is none {
@@ -25,7 +25,7 @@ pub fn dump_walk(memory: Dump, access: Access) -> Answer {
   }
 
   lines.push(dump_outcome_line(spanned.outcome, access))
-  Answer { lines, is_decided: spanned.outcome is :decided(_) }
+  Answer { lines, is_decided: spanned.outcome.is_decided() }
 }
 
 fn dump_page_lines(memory: Dump, lead: Str, address: Address, walked: dump.Walk) -> List<Text> {
@@ -84,18 +84,11 @@ fn source(word: Word, reading: Reading) -> Text {
   "{hex.word(word)} at {hex.address(reading.address())}"
 }
 
-fn dump_outcome_line(outcome: dump.Outcome, access: Access) -> Text {
+fn dump_outcome_line(outcome: Outcome, access: Access) -> Text {
   claim result == dump_outcome_words(outcome, access)
 
-  match outcome {
-    :decided(decided) => if decided is :fault(_, _, cause) {
-      "{outcome_line(decided)}, error code 0x{error_code(cause, access)}"
-    } else {
-      outcome_line(decided)
-    }
-    :unknown_word(address) => "can't tell: the word at {hex.address(address)} isn't in the dump"
-    :depends_on_processor => "can't tell: the 4 MB entry has some of bits 21 to 13 set"
-  }
+  :of_byte(:fault(_, _, cause)) = outcome else return outcome_line(outcome)
+  "{outcome_line(outcome)}, error code 0x{error_code(cause, access)}"
 }
 
 // This is what an x86 pushes for the fault. It's under 8, so it reads the same in any base.
@@ -187,16 +180,9 @@ spec fn source_words(frame: paging.Frame, index: paging.Index, word: Word) -> [u
   " ({hex.word(word)} at {hex.address(frame * 4096 + index * 4)})"
 }
 
-spec fn dump_outcome_words(outcome: dump.Outcome, access: Access) -> [u8] {
-  match outcome {
-    :decided(decided) => if decided is :fault(_, _, cause) {
-      outcome_words(decided) + ", error code " + code_words(access, cause != :not_present)
-    } else {
-      outcome_words(decided)
-    }
-    :unknown_word(address) => "can't tell: the word at {hex.address(address)} isn't in the dump"
-    :depends_on_processor => "can't tell: the 4 MB entry has some of bits 21 to 13 set"
-  }
+spec fn dump_outcome_words(outcome: Outcome, access: Access) -> [u8] {
+  :of_byte(:fault(_, _, cause)) = outcome else return outcome_words(outcome)
+  outcome_words(outcome) + ", error code " + code_words(access, cause != :not_present)
 }
 
 spec fn code_words(access: Access, is_denied: Bool) -> Str {

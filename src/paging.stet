@@ -20,18 +20,15 @@ pub data Access { address: Address, is_write: Bool, is_user: Bool, size: AccessS
 
 pub fn Access.last_address(self) -> Address { @address + @size - 1 }
 
-// The physical addresses of bytes that lie together.
-pub data Range { first: Address, last: Address }
-
 pub type Level = directory | page_table
 pub type Cause = not_present | write | user | write_and_user
 
-// A walk is of one byte, so only span.stet gives ranges.
+// What becomes of one byte. The last two are "can't tell".
 pub type Outcome =
   | physical(Address)
-  | one_range(Range)
-  | two_ranges(Range, Range)
   | fault(Address, Level, Cause)
+  | unknown_word(Address)
+  | depends_on_processor
 
 // One entry that a walk read. The entry is none if its index isn't listed.
 pub type Step =
@@ -74,7 +71,6 @@ pub fn walk(tables: Tables, access: Access) -> Walk {
   spec second = selected_table_entry(tables, access.address)
 
   claim never panics
-  claim result.outcome is :physical(_) | :fault(_, _, _)
 
   // An access succeeds exactly when both levels allow it.
   claim (result.outcome is :physical(_)) == (allows(first, access) and allows(second, access))
@@ -83,8 +79,9 @@ pub fn walk(tables: Tables, access: Access) -> Walk {
     second is some(page) and physical == page.frame * 4096 + access.address % 4096
   }
 
-  claim if result.outcome is :fault(address, level, cause) {
-    address == access.address
+  claim if result.outcome is not :physical(_) {
+    result.outcome is :fault(address, level, cause)
+      and address == access.address
       and if not is_present(first) {
         level == :directory and cause == :not_present
       } else if not is_present(second) {

@@ -1,11 +1,25 @@
 // Follows all of an access's bytes, into the next page if they run over the end of the first.
 import ./dump { Dump }
-import ./paging { Access, Address, Outcome, Range, Tables }
+import ./paging { Access, Address, Tables }
+
+// The physical addresses of bytes that lie together.
+pub data Range { first: Address, last: Address }
+
+// An access of one byte gets that byte's outcome, and so does any access whose bytes don't all
+// land, from the first that doesn't. Any other gets ranges.
+pub type Outcome = of_byte(paging.Outcome) | one_range(Range) | two_ranges(Range, Range)
+
+// Returns false for "can't tell".
+pub fn Outcome.is_decided(self) -> Bool {
+  claim result == is_certain(self)
+
+  self is not :of_byte(:unknown_word(_) | :depends_on_processor)
+}
 
 // The second walk is of the next page's first byte, and is made only if the first succeeds. The
 // outcome is the whole access's.
 pub data TableSpan { first: paging.Walk, second: paging.Walk? = none, outcome: Outcome }
-pub data DumpSpan { first: dump.Walk, second: dump.Walk? = none, outcome: dump.Outcome }
+pub data DumpSpan { first: dump.Walk, second: dump.Walk? = none, outcome: Outcome }
 
 pub fn through_tables(tables: Tables, access: Access) -> TableSpan {
   spec room = 4096 - access.address % 4096
@@ -19,7 +33,7 @@ pub fn through_tables(tables: Tables, access: Access) -> TableSpan {
       none
     }
 
-  claim if access.size == 1 { result.outcome == result.first.outcome }
+  claim if access.size == 1 { result.outcome == :of_byte(result.first.outcome) }
 
   // An access succeeds exactly when each of its bytes would, and each lands where it would alone.
   claim is_success(result.outcome) == all_land(tables, access, access.size)
@@ -30,22 +44,24 @@ pub fn through_tables(tables: Tables, access: Access) -> TableSpan {
     }
   }
 
-  // A fault has the address, level and cause of the first byte to fail.
+  // Otherwise the first byte that doesn't land decides, and a fault has its address.
   claim every at in 0..access.size {
     if all_land(tables, access, at)
         and paging.walk(tables, byte_of(access, at)).outcome is :fault(_, level, cause) {
-      result.outcome == :fault(access.address + at, level, cause)
+      result.outcome == :of_byte(:fault(access.address + at, level, cause))
     }
   }
 
   first = paging.walk(tables, access)
-  :physical(start) = first.outcome else return TableSpan { first, outcome: first.outcome }
+  :physical(start) = first.outcome else return TableSpan { first, outcome: :of_byte(first.outcome) }
   if not runs_over(access, is_large: false) {
     return TableSpan { first, outcome: in_one_page(access, start) }
   }
 
   second = paging.walk(tables, next_page(access))
-  TableSpan { first, second, outcome: in_two_pages(access, start, second.outcome) }
+  :physical(next) = second.outcome
+    else return TableSpan { first, second, outcome: :of_byte(second.outcome) }
+  TableSpan { first, second, outcome: in_two_pages(access, start, next) }
 }
 
 pub fn through_dump(memory: Dump, access: Access) -> DumpSpan {
@@ -60,21 +76,20 @@ pub fn through_dump(memory: Dump, access: Access) -> DumpSpan {
   claim never panics
   claim result.first == memory.walk(access)
   claim result.second
-    == if result.first.outcome is :decided(:physical(_)) and access.size > room {
+    == if result.first.outcome is :physical(_) and access.size > room {
       some(memory.walk(byte_of(access, room)))
     } else {
       none
     }
 
-  claim if access.size == 1 { result.outcome == result.first.outcome }
+  claim if access.size == 1 { result.outcome == :of_byte(result.first.outcome) }
 
   // An access succeeds exactly when each of its bytes would, and each lands where it would alone.
-  claim (result.outcome is :decided(outcome) and is_success(outcome))
-    == all_land_in_dump(memory, access, access.size)
-  claim if result.outcome is :decided(outcome) and is_success(outcome) {
-    has_shape(outcome, access.size) and every at in 0..access.size {
-      dump.right_outcome(memory, byte_of(access, at)) is :decided(:physical(physical))
-        and physical == place_of(outcome, at)
+  claim is_success(result.outcome) == all_land_in_dump(memory, access, access.size)
+  claim if is_success(result.outcome) {
+    has_shape(result.outcome, access.size) and every at in 0..access.size {
+      dump.right_outcome(memory, byte_of(access, at)) is :physical(physical)
+        and physical == place_of(result.outcome, at)
     }
   }
 
@@ -82,18 +97,18 @@ pub fn through_dump(memory: Dump, access: Access) -> DumpSpan {
   claim every at in 0..access.size {
     if all_land_in_dump(memory, access, at) {
       match dump.right_outcome(memory, byte_of(access, at)) {
-        :decided(:fault(_, level, cause)) =>
-          result.outcome == :decided(:fault(access.address + at, level, cause))
-        :decided(_) => true
-        undecided => result.outcome == undecided
+        :fault(_, level, cause) =>
+          result.outcome == :of_byte(:fault(access.address + at, level, cause))
+        :physical(_) => true
+        undecided => result.outcome == :of_byte(undecided)
       }
     }
   }
 
   first = memory.walk(access)
-  :decided(:physical(start)) = first.outcome else return DumpSpan { first, outcome: first.outcome }
+  :physical(start) = first.outcome else return DumpSpan { first, outcome: :of_byte(first.outcome) }
   if not runs_over(access, is_large: first.page_table is none) {
-    return DumpSpan { first, outcome: :decided(in_one_page(access, start)) }
+    return DumpSpan { first, outcome: in_one_page(access, start) }
   }
 
   prove every at in 0..access.size {
@@ -101,8 +116,9 @@ pub fn through_dump(memory: Dump, access: Access) -> DumpSpan {
   }
 
   second = memory.walk(next_page(access))
-  :decided(next) = second.outcome else return DumpSpan { first, second, outcome: second.outcome }
-  DumpSpan { first, second, outcome: :decided(in_two_pages(access, start, next)) }
+  :physical(next) = second.outcome
+    else return DumpSpan { first, second, outcome: :of_byte(second.outcome) }
+  DumpSpan { first, second, outcome: in_two_pages(access, start, next) }
 }
 
 fn runs_over(access: Access, is_large: Bool) -> Bool {
@@ -116,14 +132,11 @@ pub fn next_page(access: Access) -> Access {
 }
 
 fn in_one_page(access: Access, start: Address) -> Outcome {
-  if access.size == 1 { return :physical(start) }
+  if access.size == 1 { return :of_byte(:physical(start)) }
   :one_range(Range { first: start, last: start + access.size - 1 })
 }
 
-fn in_two_pages(access: Access, start: Address, second: Outcome) -> Outcome {
-  if second is :fault(_, _, _) { return second }
-
-  :physical(next) = second else panic("a walk ends in one address or a fault")
+fn in_two_pages(access: Access, start: Address, next: Address) -> Outcome {
   head = Range { first: start, last: start / 4096 * 4096 + 4095 }
   tail = Range { first: next, last: next + paging.offset(access.last_address()) }
   if head.last + 1 == tail.first {
@@ -154,7 +167,7 @@ spec fn all_land_in_dump(memory: Dump, access: Access, count: Int) -> Bool {
   require count <= access.size
 
   every at in 0..count {
-    dump.right_outcome(memory, byte_of(access, at)) is :decided(:physical(_))
+    dump.right_outcome(memory, byte_of(access, at)) is :physical(_)
   }
 }
 
@@ -162,42 +175,48 @@ spec fn all_land_in_dump(memory: Dump, access: Access, count: Int) -> Bool {
 spec fn follows(memory: Dump, access: Access, from: Int, at: Int) -> Bool {
   require 0 <= from <= at < access.size
 
-  if dump.right_outcome(memory, byte_of(access, from)) is :decided(:physical(start)) {
-    dump.right_outcome(memory, byte_of(access, at)) is :decided(:physical(physical))
+  if dump.right_outcome(memory, byte_of(access, from)) is :physical(start) {
+    dump.right_outcome(memory, byte_of(access, at)) is :physical(physical)
       and physical == start + at - from
   } else {
     true
   }
 }
 
-spec fn is_success(outcome: Outcome) -> Bool { outcome is not :fault(_, _, _) }
+spec fn is_success(outcome: Outcome) -> Bool {
+  outcome is :of_byte(:physical(_)) | :one_range(_) | :two_ranges(_, _)
+}
+
+pub spec fn is_certain(outcome: Outcome) -> Bool {
+  is_success(outcome) or outcome is :of_byte(:fault(_, _, _))
+}
 
 spec fn size_of(range: Range) -> Int { range.last - range.first + 1 }
 
 // There's one address for each byte, and bytes that lie together are in one range.
 spec fn has_shape(outcome: Outcome, size: Int) -> Bool {
   match outcome {
-    :physical(_) => size == 1
+    :of_byte(:physical(_)) => size == 1
     :one_range(range) => size > 1 and size_of(range) == size
     :two_ranges(head, tail) => size_of(head) > 0
       and size_of(tail) > 0
       and size_of(head) + size_of(tail) == size
       and tail.first != head.last + 1
-    :fault(_, _, _) => false
+    :of_byte(_) => false
   }
 }
 
 // Returns the physical address that an outcome gives for the byte at this position.
 spec fn place_of(outcome: Outcome, at: Int) -> Int? {
   match outcome {
-    :physical(address) => address
+    :of_byte(:physical(address)) => address
     :one_range(range) => range.first + at
     :two_ranges(head, tail) => if at < size_of(head) {
       head.first + at
     } else {
       tail.first + at - size_of(head)
     }
-    :fault(_, _, _) => none
+    :of_byte(_) => none
   }
 }
 
@@ -207,12 +226,12 @@ pub proof fn fault_repeats_at_its_address(tables: Tables, memory: Dump, access: 
   spec in_tables = through_tables(tables, access).outcome
   spec in_dump = through_dump(memory, access).outcome
 
-  claim if in_tables is :fault(address, _, _) {
+  claim if in_tables is :of_byte(:fault(address, _, _)) {
     access.address <= address < access.address + access.size
       and through_tables(tables, byte_of(access, address - access.address)).outcome == in_tables
   }
 
-  claim if in_dump is :decided(:fault(address, _, _)) {
+  claim if in_dump is :of_byte(:fault(address, _, _)) {
     access.address <= address < access.address + access.size
       and through_dump(memory, byte_of(access, address - access.address)).outcome == in_dump
   }
@@ -227,14 +246,14 @@ pub proof fn ignores_what_was_not_pasted(part: Dump, whole: Dump, access: Access
     }
   }
 
-  claim if through_dump(part, access).outcome is :decided(_) {
+  claim if is_certain(through_dump(part, access).outcome) {
     through_dump(whole, access) == through_dump(part, access)
   }
 }
 
 // Nobody is sent to dump a word that they've already given, for either page.
 pub proof fn asks_only_for_what_is_missing(memory: Dump, access: Access) {
-  claim if through_dump(memory, access).outcome is :unknown_word(address) {
+  claim if through_dump(memory, access).outcome is :of_byte(:unknown_word(address)) {
     address % 4 == 0 and dump.known_word(memory, address / 4096, address % 4096 / 4) is none
   }
 }

@@ -24,17 +24,17 @@ test "the bytes past a page's end land in the next page's frame" {
 test "either page can fault, and the first is asked first" {
   access = user_write(0xfff, 2)
   expect through_tables(two_pages("PWU 0x7", "P-U 0x8"), access).outcome
-    == :fault(0x1000, :page_table, :write)
+    == :of_byte(:fault(0x1000, :page_table, :write))
 
   spanned = through_tables(two_pages("PW- 0x7", "--- 0x8"), access)
-  expect spanned.second is none and spanned.outcome == :fault(0xfff, :page_table, :user)
+  expect spanned.second is none and spanned.outcome == :of_byte(:fault(0xfff, :page_table, :user))
 }
 
 test "the next page can be under another directory entry" {
   tables = "table 0x1\n0x3ff PWU 0x7\ntable 0x2\n0x0 PWU 0x5\ndirectory\n0x0 PWU 0x1\n"
   access = user_write(0x3f_fffc, 8)
   expect through_tables(tables_of(tables), access).outcome
-    == :fault(0x40_0000, :directory, :not_present)
+    == :of_byte(:fault(0x40_0000, :directory, :not_present))
   expect through_tables(tables_of(tables + "0x1 PWU 0x2"), access).outcome
     == :two_ranges(range(0x7ffc, 0x7fff), range(0x5000, 0x5003))
 }
@@ -43,15 +43,17 @@ test "a 4 MB page is left only at its own end" {
   memory = dump_of("cr3 0x0\n0x0: 0x00800087 0x00000087")
   inside = through_dump(memory, user_write(0xffe, 4))
   expect inside.second is none
-  expect inside.outcome == :decided(:one_range(range(0x80_0ffe, 0x80_1001)))
+  expect inside.outcome == :one_range(range(0x80_0ffe, 0x80_1001))
   expect through_dump(memory, user_write(0x3f_fffe, 4)).outcome
-    == :decided(:two_ranges(range(0xbf_fffe, 0xbf_ffff), range(0, 1)))
+    == :two_ranges(range(0xbf_fffe, 0xbf_ffff), range(0, 1))
 }
 
 test "nothing is decided unless each page that's reached is" {
   access = user_write(0x3f_fffe, 4)
-  expect through_dump(dump_of("cr3 0x0\n0x0: 0x00000087"), access).outcome == :unknown_word(4)
+  expect through_dump(dump_of("cr3 0x0\n0x0: 0x00000087"), access).outcome
+    == :of_byte(:unknown_word(4))
   expect through_dump(dump_of("cr3 0x0\n0x0: 0x00000087 0x00002087"), access).outcome
-    == :depends_on_processor
-  expect through_dump(dump_of("cr3 0x0\n0x4: 0x00000000"), access).outcome == :unknown_word(0)
+    == :of_byte(:depends_on_processor)
+  expect through_dump(dump_of("cr3 0x0\n0x4: 0x00000000"), access).outcome
+    == :of_byte(:unknown_word(0))
 }
