@@ -8,18 +8,26 @@ pub type LargeOffset = Int where 0 <= it <= 0x3f_ffff
 // A frame with a heading is known in full. Of any other, only the words that rows give are known.
 pub data Dump { directory_frame: Frame, by_heading: Map<Frame, Entries>, by_row: Rows }
 
-// One word that a walk needed, which is none if it's unknown.
-pub data Reading { frame: Frame, index: Index, word: Word? }
+// What a walk finds in an entry's place, with the address of that word.
+pub type Reading =
+  | word(Word, Address)
+  | large_page(Word, Address)  // a directory's word that maps a 4 MB page
+  | left_out(Address)          // 0, because the entry isn't listed under its frame's heading
+  | unknown(Address)
 
-pub data Walk { directory: Reading, page_table: Reading? = none, outcome: Outcome }
+// A page table is given with the frame that it's in.
+pub data Walk {
+  address: Address,
+  directory: Reading,
+  page_table: (Frame, Reading)? = none,
+  outcome: Outcome,
+}
 
 pub fn Dump.frame_count(self) -> Int { @by_heading.size + @by_row.size }
 
 pub fn Dump.entry_count(self) -> Int {
   (@by_heading.map((_, entries) => entries.size) + @by_row.map((_, words) => words.size)).sum()
 }
-
-pub fn Reading.address(self) -> Address { @frame * 4096 + @index * 4 }
 
 pub fn decode(word: Word) -> Entry {
   claim result == entry_of(word)
@@ -37,7 +45,7 @@ fn encode(entry: Entry) -> Word {
 }
 
 // This is for a directory's word. Bit 7 means nothing in a page table.
-pub fn maps_large_page(word: Word) -> Bool {
+fn maps_large_page(word: Word) -> Bool {
   claim result == (entry_of(word).is_present and has_bit_7(word))
 
   (word & 0x81) == 0x81
@@ -53,58 +61,72 @@ fn has_reserved_bits(word: Word) -> Bool { (word & 0x3f_e000) != 0 }
 
 pub fn large_offset(address: Address) -> LargeOffset { address & 0x3f_ffff }
 
-fn Dump.word(self, frame: Frame, index: Index) -> Word? {
-  claim result == known_word(self, frame, index)
+pub fn Dump.read(self, frame: Frame, index: Index) -> Reading {
+  claim result == reading_at(self, frame, index)
 
-  entries = @by_heading.get(frame) else return @by_row.get(frame)?.get(index)
-  if entries.get(index) is some(entry) { encode(entry) } else { 0 }
+  at = frame * 4096 + index * 4
+  if @by_heading.get(frame) is some(entries) {
+    return if entries.get(index) is some(entry) { :word(encode(entry), at) } else { :left_out(at) }
+  }
+
+  if @by_row.get(frame)?.get(index) is some(word) { :word(word, at) } else { :unknown(at) }
 }
 
-// Returns true if the word is 0 only because its entry isn't listed under its frame's heading.
-pub fn Dump.leaves_out(self, reading: Reading) -> Bool {
-  @by_heading.get(reading.frame) is some(entries) and not entries.has(reading.index)
-}
+pub fn Dump.read_directory(self, index: Index) -> Reading {
+  claim result == directory_reading(self, index)
 
-fn Dump.read(self, frame: Frame, index: Index) -> Reading {
-  Reading { frame, index, word: @word(frame, index) }
+  match @read(@directory_frame, index) {
+    :word(word, at) if maps_large_page(word) => :large_page(word, at)
+    other => other
+  }
 }
 
 // Walks the access's first byte.
 pub fn Dump.walk(self, access: Access) -> Walk {
-  spec address = access.address
-  spec first = selected_directory_word(self, address)
+  spec first = selected_directory_word(self, access.address)
 
   claim never panics
-  claim result.directory
-    == Reading { frame: @directory_frame, index: address / 0x40_0000, word: first }
+  claim result.address == access.address
+  claim result.directory == directory_reading(self, access.address / 0x40_0000)
 
   // A page table is read only through a present entry that doesn't map a 4 MB page.
   claim result.page_table
     == if first is some(parent) and entry_of(parent).is_present and not has_bit_7(parent) {
-      some(Reading {
-        frame: parent / 4096,
-        index: address / 4096 % 1024,
-        word: selected_table_word(self, address),
-      })
+      some((parent / 4096, reading_at(self, parent / 4096, access.address / 4096 % 1024)))
     } else {
       none
     }
 
   claim result.outcome == right_outcome(self, access)
 
-  directory = @read(@directory_frame, paging.directory_index(access.address))
-  word = directory.word else return Walk { directory, outcome: :unknown_word(directory.address()) }
-  parent = decode(word)
-  if not parent.is_present {
-    return Walk { directory, outcome: not_present(access, :directory) }
+  address = access.address
+  directory = @read_directory(paging.directory_index(address))
+  if directory is :large_page(word, _) {
+    return Walk { address, directory, outcome: large_page_outcome(access, word) }
   }
 
-  if maps_large_page(word) {
-    return Walk { directory, outcome: large_page_outcome(access, word) }
+  parent = present_entry(directory)
+    else return Walk { address, directory, outcome: dead_end(address, :directory, directory) }
+
+  // The directory's permissions wait for the table's entry, since a missing page is blamed first.
+  reading = @read(parent.frame, paging.table_index(address))
+  outcome = match present_entry(reading) {
+    some(page) => paging.check_permissions(access, parent, page)
+    none => dead_end(address, :page_table, reading)
   }
 
-  page_table = @read(parent.frame, paging.table_index(access.address))
-  Walk { directory, page_table, outcome: small_page_outcome(access, parent, page_table) }
+  Walk { address, directory, page_table: (parent.frame, reading), outcome }
+}
+
+fn present_entry(reading: Reading) -> Entry? {
+  :word(word, _) = reading else return none
+  entry = decode(word)
+  if entry.is_present { entry } else { none }
+}
+
+// Decides a walk that finds no present entry at this level.
+fn dead_end(address: Address, level: paging.Level, reading: Reading) -> Outcome {
+  if reading is :unknown(at) { :unknown_word(at) } else { :fault(address, level, :not_present) }
 }
 
 fn large_page_outcome(access: Access, word: Word) -> Outcome {
@@ -112,17 +134,6 @@ fn large_page_outcome(access: Access, word: Word) -> Outcome {
   if decode(word).denial(access) is some(cause) { return :fault(access.address, :directory, cause) }
 
   :physical((large_page_frame(word) << 12) | large_offset(access.address))
-}
-
-// The directory's permissions wait for the table's word, since a missing page is blamed first.
-fn small_page_outcome(access: Access, parent: Entry, page_table: Reading) -> Outcome {
-  page = decode(page_table.word else return :unknown_word(page_table.address()))
-  if not page.is_present { return not_present(access, :page_table) }
-  paging.check_permissions(access, parent, page)
-}
-
-fn not_present(access: Access, level: paging.Level) -> Outcome {
-  :fault(access.address, level, :not_present)
 }
 
 // The terms that the claims use. They're written from README.md, and share no code with the walk.
@@ -136,9 +147,36 @@ pub spec fn known_word(dump: Dump, frame: Frame, index: Index) -> Word? {
     + (if entry.is_user { 4 } else { 0 })
 }
 
-// The word is known only because its frame has a heading.
-pub spec fn is_left_out(dump: Dump, frame: Frame, index: Index) -> Bool {
-  dump.by_heading.has(frame) and not dump.by_heading[frame].has(index)
+pub spec fn reading_at(dump: Dump, frame: Frame, index: Index) -> Reading {
+  at = frame * 4096 + index * 4
+  if dump.by_heading.has(frame) and not dump.by_heading[frame].has(index) { return :left_out(at) }
+  if known_word(dump, frame, index) is some(word) { :word(word, at) } else { :unknown(at) }
+}
+
+pub spec fn directory_reading(dump: Dump, index: Index) -> Reading {
+  reading = reading_at(dump, dump.directory_frame, index)
+  if reading is :word(word, at) and entry_of(word).is_present and has_bit_7(word) {
+    return :large_page(word, at)
+  }
+
+  reading
+}
+
+spec fn as_pasted(reading: Reading) -> Reading {
+  if reading is :left_out(at) { :word(0, at) } else { reading }
+}
+
+// Returns the walk as it would be if each entry that's left out were a row's 0.
+pub spec fn with_zeros(walked: Walk) -> Walk {
+  Walk {
+    ..walked,
+    directory: as_pasted(walked.directory),
+    page_table: if walked.page_table is some((frame, reading)) {
+      some((frame, as_pasted(reading)))
+    } else {
+      none
+    },
+  }
 }
 
 pub spec fn selected_directory_word(dump: Dump, address: Address) -> Word? {

@@ -21,8 +21,9 @@ fn outcome(directory_word: Word, table_word: Word) -> Outcome {
 test "a walk reads the two words that the address selects" {
   expect dump_with([(0x10_0080, 0x10_1007), (0x10_1128, 0x1234_5007)]).walk(user_write(address))
     == Walk {
-      directory: Reading { frame: 0x100, index: 0x020, word: 0x10_1007 },
-      page_table: Reading { frame: 0x101, index: 0x04a, word: 0x1234_5007 },
+      address,
+      directory: :word(0x10_1007, 0x10_0080),
+      page_table: (0x101, :word(0x1234_5007, 0x10_1128)),
       outcome: :physical(0x1234_5123),
     }
 }
@@ -41,16 +42,14 @@ test "a walk stops at a word that's unknown, even if the directory denies the ac
   expect outcome(each(0x10_2007, 0x10_2001), 0x1234_5007) == :unknown_word(0x10_2128)
 }
 
-test "an entry under a heading is a word, and one that isn't listed there is 0" {
+test "an entry under a heading is a word, and one that isn't listed there is left out" {
   var dump = dump_with([(0x10_0080, 0x10_1007)])
   dump.by_heading[0x101] = Map()
-  expect dump.walk(user_write(address)).page_table
-    == Reading { frame: 0x101, index: 0x04a, word: 0 }
+  expect dump.walk(user_write(address)).page_table == (0x101, :left_out(0x10_1128))
 
   entry = Entry { is_present: true, is_writable: false, is_user: true, frame: 0x777 }
   dump.by_heading[0x101][0x04a] = entry
-  expect dump.walk(user_write(address)).page_table
-    == Reading { frame: 0x101, index: 0x04a, word: 0x77_7005 }
+  expect dump.walk(user_write(address)).page_table == (0x101, :word(0x77_7005, 0x10_1128))
 }
 
 test "the directory can serve as a page table" {
@@ -60,7 +59,8 @@ test "the directory can serve as a page table" {
 
 test "a 4 MB entry decides the access alone, and its bit 12 is ignored" {
   expect dump_with([(0x10_0080, 0xffc0_1fff)]).walk(user_write(address)) == Walk {
-    directory: Reading { frame: 0x100, index: 0x020, word: 0xffc0_1fff },
+    address,
+    directory: :large_page(0xffc0_1fff, 0x10_0080),
     outcome: :physical(0xffc4_a123),
   }
 

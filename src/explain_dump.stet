@@ -10,79 +10,60 @@ pub fn dump_walk(memory: Dump, access: Access) -> Answer {
   claim never panics
   claim result.is_decided == span.is_certain(followed.outcome)
   claim result.lines
-    == dump_page_words(memory, opening_words(access), access.address)
-      + (if followed.second is none {
-        []
+    == dump_page_words(opening_words(access), followed.first)
+      + (if followed.second is some(walked) {
+        dump_page_words("continues in the next page at", walked)
       } else {
-        dump_page_words(memory, "continues in the next page at", (access.address / 4096 + 1) * 4096)
+        []
       })
       + [dump_outcome_words(followed.outcome, access)]
 
   spanned = span.through_dump(memory, access)
-  var lines = dump_page_lines(memory, opening(access), access.address, spanned.first)
-  if spanned.second is some(walked) {
-    lines.append(dump_page_lines(memory, continuation, span.next_page(access).address, walked))
-  }
-
+  var lines = dump_page_lines(opening(access), spanned.first)
+  if spanned.second is some(walked) { lines.append(dump_page_lines(continuation, walked)) }
   lines.push(dump_outcome_line(spanned.outcome, access))
   Answer { lines, is_decided: spanned.outcome.is_decided() }
 }
 
-fn dump_page_lines(memory: Dump, lead: Str, address: Address, walked: dump.Walk) -> List<Text> {
-  var lines = directory_lines(lead, address, walked.directory, memory.leaves_out(walked.directory))
-  if walked.page_table is some(reading) {
-    lines.push(dump_table_line(reading, memory.leaves_out(reading)))
+fn dump_page_lines(lead: Str, walked: dump.Walk) -> List<Text> {
+  claim result == dump_page_words(lead, walked)
+
+  address = walked.address
+  var lines = [
+    if walked.directory is :large_page(_, _) {
+      "{address_start(lead, address)}, offset {hex.large_offset(dump.large_offset(address))}"
+    } else {
+      address_line(lead, address)
+    },
+    directory_line(paging.directory_index(address), describe_word(walked.directory, "table frame")),
+  ].list()
+
+  if walked.page_table is some((frame, reading)) {
+    lines.push(table_line(frame, paging.table_index(address), describe_word(reading, "page frame")))
   }
 
   lines
 }
 
-// The directory's word also decides how the address splits, so this returns the address's line too.
-fn directory_lines(lead: Str, address: Address, reading: Reading, is_left_out: Bool) -> List<Text> {
-  claim result.size == 2
-  claim result[0] == dump_address_words(lead, address, reading.word)
-  claim result[1] == dump_directory_words(reading.frame, reading.index, reading.word, is_left_out)
+fn describe_word(reading: Reading, frame_label: Str) -> Text {
+  claim result == reading_words(reading, frame_label)
 
-  if reading.word is some(word) and dump.maps_large_page(word) {
-    page = Entry { ..dump.decode(word), frame: dump.large_page_frame(word) }
-    return [
-      "{address_start(lead, address)}, offset {hex.large_offset(dump.large_offset(address))}",
-      directory_line(
-        reading.index,
-        "{describe(page, "4 MB page frame")} ({source(word, reading)})",
-      ),
-    ]
+  match reading {
+    :word(word, at) => {
+      entry = dump.decode(word)
+      if not entry.is_present { return "not present ({source(word, at)})" }
+      "{describe(entry, frame_label)} ({source(word, at)})"
+    }
+    :large_page(word, at) => {
+      page = Entry { ..dump.decode(word), frame: dump.large_page_frame(word) }
+      "{describe(page, "4 MB page frame")} ({source(word, at)})"
+    }
+    :left_out(at) => "not present (no entry is written, so {source(0, at)})"
+    :unknown(_) => "unknown"
   }
-
-  [
-    address_line(lead, address),
-    directory_line(reading.index, describe_word(reading, is_left_out, "table frame")),
-  ]
 }
 
-fn dump_table_line(reading: Reading, is_left_out: Bool) -> Text {
-  claim result == dump_table_words(reading.frame, reading.index, reading.word, is_left_out)
-
-  table_line(reading.frame, reading.index, describe_word(reading, is_left_out, "page frame"))
-}
-
-fn describe_word(reading: Reading, is_left_out: Bool, frame_label: Str) -> Text {
-  claim result
-    == reading_words(reading.frame, reading.index, reading.word, is_left_out, frame_label)
-
-  word = reading.word else return "unknown"
-  if is_left_out {
-    return "not present (no entry is written, so {source(word, reading)})"
-  }
-
-  entry = dump.decode(word)
-  if not entry.is_present { return "not present ({source(word, reading)})" }
-  "{describe(entry, frame_label)} ({source(word, reading)})"
-}
-
-fn source(word: Word, reading: Reading) -> Text {
-  "{hex.word(word)} at {hex.address(reading.address())}"
-}
+fn source(word: Word, at: Address) -> Text { "{hex.word(word)} at {hex.address(at)}" }
 
 fn dump_outcome_line(outcome: Outcome, access: Access) -> Text {
   claim result == dump_outcome_words(outcome, access)
@@ -99,86 +80,46 @@ fn error_code(cause: Cause, access: Access) -> Int {
 // The terms that the claims use. They're written from README.md, and share only hex.stet with the
 // code.
 
-spec fn leads_to_table(known: Word?) -> Bool {
-  known is some(word) and dump.entry_of(word).is_present and not dump.has_bit_7(word)
-}
-
-spec fn is_large(word: Word) -> Bool { dump.entry_of(word).is_present and dump.has_bit_7(word) }
-
-spec fn dump_page_words(memory: Dump, lead: [u8], address: Address) -> [[u8]] {
-  first = dump.selected_directory_word(memory, address)
-  second = dump.selected_table_word(memory, address)
-  (directory, upper, lower) = (memory.directory_frame, address / 0x40_0000, address / 4096 % 1024)
+spec fn dump_page_words(lead: [u8], walked: dump.Walk) -> [[u8]] {
+  address = walked.address
   top = [
-    dump_address_words(lead, address, first),
-    dump_directory_words(directory, upper, first, dump.is_left_out(memory, directory, upper)),
+    if walked.directory is :large_page(_, _) {
+      large_address_words(lead, address)
+    } else {
+      address_words(lead, address)
+    },
+    "  directory[{hex.index(address / 0x40_0000)}]      ".bytes
+      + reading_words(walked.directory, "table frame"),
   ]
 
-  if first is some(parent) and leads_to_table(first) {
-    frame = parent / 4096
-    return top + [dump_table_words(frame, lower, second, dump.is_left_out(memory, frame, lower))]
+  (frame, reading) = walked.page_table else return top
+  place = "  table {hex.frame(frame)}[{hex.index(address / 4096 % 1024)}]  ".bytes
+  top + [place + reading_words(reading, "page frame")]
+}
+
+spec fn large_address_words(lead: [u8], address: Address) -> [u8] {
+  lead
+    + " {hex.address(address)}: directory index {hex.index(address / 0x40_0000)}, "
+    + "offset {hex.large_offset(address % 0x40_0000)}"
+}
+
+spec fn reading_words(reading: Reading, frame_label: [u8]) -> [u8] {
+  match reading {
+    :word(word, at) => if dump.entry_of(word).is_present {
+      entry_words(dump.entry_of(word), frame_label) + source_words(word, at)
+    } else {
+      "not present".bytes + source_words(word, at)
+    }
+    :large_page(word, at) => {
+      page = Entry { ..dump.entry_of(word), frame: word / 0x40_0000 * 1024 }
+      entry_words(page, "4 MB page frame") + source_words(word, at)
+    }
+    :left_out(at) => "not present (no entry is written, so {hex.word(0)} at {hex.address(at)})"
+    :unknown(_) => "unknown"
   }
-
-  top
 }
 
-spec fn dump_address_words(lead: [u8], address: Address, first: Word?) -> [u8] {
-  if first is some(word) and is_large(word) {
-    return lead
-      + " {hex.address(address)}: directory index {hex.index(address / 0x40_0000)}, "
-      + "offset {hex.large_offset(address % 0x40_0000)}"
-  }
-
-  address_words(lead, address)
-}
-
-spec fn dump_directory_words(
-  frame: paging.Frame,
-  index: paging.Index,
-  known: Word?,
-  is_left_out: Bool,
-) -> [u8] {
-  place = "  directory[{hex.index(index)}]      ".bytes
-  if known is some(word) and is_large(word) {
-    page = Entry { ..dump.entry_of(word), frame: word / 0x40_0000 * 1024 }
-    return place + entry_words(page, "4 MB page frame") + source_words(frame, index, word)
-  }
-
-  place + reading_words(frame, index, known, is_left_out, "table frame")
-}
-
-spec fn dump_table_words(
-  frame: paging.Frame,
-  index: paging.Index,
-  known: Word?,
-  is_left_out: Bool,
-) -> [u8] {
-  "  table {hex.frame(frame)}[{hex.index(index)}]  ".bytes
-    + reading_words(frame, index, known, is_left_out, "page frame")
-}
-
-spec fn reading_words(
-  frame: paging.Frame,
-  index: paging.Index,
-  known: Word?,
-  is_left_out: Bool,
-  frame_label: [u8],
-) -> [u8] {
-  word = known else return "unknown"
-  if is_left_out {
-    return "not present (no entry is written, so {hex.word(word)} at {hex.address(frame * 4096 + index * 4)})"
-  }
-
-  if not dump.entry_of(word).is_present {
-    return "not present".bytes + source_words(frame, index, word)
-  }
-
-  entry_words(dump.entry_of(word), frame_label) + source_words(frame, index, word)
-}
-
-spec fn source_words(frame: paging.Frame, index: paging.Index, word: Word) -> [u8] {
-  " ({hex.word(word)} at {hex.address(frame * 4096 + index * 4)})"
-}
+spec fn source_words(word: Word, at: Address) -> [u8] { " ({hex.word(word)} at {hex.address(at)})" }
 
 spec fn dump_outcome_words(outcome: Outcome, access: Access) -> [u8] {
   :of_byte(:fault(_, _, cause)) = outcome else return outcome_words(outcome)
@@ -223,37 +164,18 @@ pub proof fn headings_answer_as_rows(written: Dump, dumped: Dump, access: Access
   claim first.is_decided == second.is_decided and first.lines.last() == second.lines.last()
   claim differ_only_in_notes(first.lines, second.lines)
 
-  // The walks are the same, so only the wording of each page's entries can differ.
-  prove span.through_dump(written, access) == span.through_dump(dumped, access)
-  pages_read_alike(written, dumped, opening_words(access), access.address)
-  if access.address < 0xffff_f000 {
-    // The access may run into the next page.
-    pages_read_alike(
-      written,
-      dumped,
-      "continues in the next page at",
-      (access.address / 4096 + 1) * 4096,
-    )
+  // The walks read the same words, so only the wording of each page's entries can differ.
+  spec one = span.through_dump(written, access)
+  spec other = span.through_dump(dumped, access)
+  span.ignores_what_was_not_pasted(written, dumped, access)
+  prove span.read_same_words(one, other)
+  pages_read_alike(opening_words(access), one.first, other.first)
+  if one.second is some(next) and other.second is some(other_next) {
+    pages_read_alike("continues in the next page at", next, other_next)
   }
 }
 
-proof fn pages_read_alike(written: Dump, dumped: Dump, lead: [u8], address: Address) {
-  require have_same_words(written, dumped)
-  claim differ_only_in_notes(
-    dump_page_words(written, lead, address),
-    dump_page_words(dumped, lead, address),
-  )
-
-  zero_takes_note(written.directory_frame, address / 0x40_0000)
-  if dump.selected_directory_word(written, address) is some(parent) {
-    zero_takes_note(parent / 4096, address / 4096 % 1024)
-  }
-}
-
-proof fn zero_takes_note(frame: paging.Frame, index: paging.Index) {
-  claim adds_note(
-    dump_directory_words(frame, index, 0, true),
-    dump_directory_words(frame, index, 0, false),
-  )
-  claim adds_note(dump_table_words(frame, index, 0, true), dump_table_words(frame, index, 0, false))
+proof fn pages_read_alike(lead: [u8], one: dump.Walk, other: dump.Walk) {
+  require dump.with_zeros(one) == dump.with_zeros(other)
+  claim differ_only_in_notes(dump_page_words(lead, one), dump_page_words(lead, other))
 }

@@ -220,6 +220,17 @@ spec fn place_of(outcome: Outcome, at: Int) -> Int? {
   }
 }
 
+// The two differ only where one has an entry that's left out, and the other a word that's 0.
+pub spec fn read_same_words(one: DumpSpan, other: DumpSpan) -> Bool {
+  one.outcome == other.outcome
+    and dump.with_zeros(one.first) == dump.with_zeros(other.first)
+    and match (one.second, other.second) {
+      (some(next), some(other_next)) => dump.with_zeros(next) == dump.with_zeros(other_next)
+      (none, none) => true
+      else => false
+    }
+}
+
 // Nobody is sent to mend the wrong page: a fault's address is one of the access's bytes, and gives
 // that same fault when it's tried alone.
 pub proof fn fault_repeats_at_its_address(tables: Tables, memory: Dump, access: Access) {
@@ -247,7 +258,7 @@ pub proof fn ignores_what_was_not_pasted(part: Dump, whole: Dump, access: Access
   }
 
   claim if is_certain(through_dump(part, access).outcome) {
-    through_dump(whole, access) == through_dump(part, access)
+    read_same_words(through_dump(whole, access), through_dump(part, access))
   }
 }
 
