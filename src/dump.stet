@@ -1,27 +1,11 @@
 // What's known of a real guest's physical memory, and the walk that reads its entries from there.
-import ./paging { Access, Address, Entries, Entry, Frame, Index, Outcome }
+import ./paging { Access, Address, Entries, Entry, Frame, Index, Outcome, Reading, Walk, Word }
 
-pub type Word = Int where 0 <= it <= 0xffff_ffff
 pub type Rows = Map<Frame, Map<Index, Word>>
 pub type LargeOffset = Int where 0 <= it <= 0x3f_ffff
 
 // A frame with a heading is known in full. Of any other, only the words that rows give are known.
 pub data Dump { directory_frame: Frame, by_heading: Map<Frame, Entries>, by_row: Rows }
-
-// What a walk finds in an entry's place, with the address of that word.
-pub type Reading =
-  | word(Word, Address)
-  | large_page(Word, Address)  // a directory's word that maps a 4 MB page
-  | left_out(Address)          // 0, because the entry isn't listed under its frame's heading
-  | unknown(Address)
-
-// A page table is given with the frame that it's in.
-pub data Walk {
-  address: Address,
-  directory: Reading,
-  page_table: (Frame, Reading)? = none,
-  outcome: Outcome,
-}
 
 pub fn Dump.frame_count(self) -> Int { @by_heading.size + @by_row.size }
 

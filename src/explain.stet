@@ -1,9 +1,9 @@
 // Puts a walk into words.
 part explain_dump
 
-import ./dump { Dump, Reading, Word }
+import ./dump { Dump }
 import ./hex
-import ./paging { Access, Address, Cause, Entry, Level, Step, Tables }
+import ./paging { Access, Address, Cause, Entry, Level, Reading, Tables, Walk, Word }
 import ./span { Outcome, Range }
 
 const continuation = "continues in the next page at"
@@ -17,11 +17,11 @@ pub fn walk(tables: Tables, access: Access) -> List<Text> {
 
   claim never panics
   claim result
-    == page_words(tables, opening_words(access), access.address)
-      + (if followed.second is none {
-        []
+    == page_words(opening_words(access), followed.first)
+      + (if followed.second is some(walked) {
+        page_words("continues in the next page at", walked)
       } else {
-        page_words(tables, "continues in the next page at", (access.address / 4096 + 1) * 4096)
+        []
       })
       + [outcome_words(followed.outcome)]
 
@@ -30,11 +30,8 @@ pub fn walk(tables: Tables, access: Access) -> List<Text> {
   }
 
   spanned = span.through_tables(tables, access)
-  var lines = page_lines(opening(access), access.address, spanned.first)
-  if spanned.second is some(walked) {
-    lines.append(page_lines(continuation, span.next_page(access).address, walked))
-  }
-
+  var lines = page_lines(opening(access), spanned.first)
+  if spanned.second is some(walked) { lines.append(page_lines(continuation, walked)) }
   lines.push(outcome_line(spanned.outcome))
   lines
 }
@@ -48,54 +45,78 @@ fn opening(access: Access) -> Text {
   if access.size == 1 { "{mode} {kind} of" } else { "{mode} {kind} of {access.size} bytes at" }
 }
 
-fn page_lines(lead: Str, address: Address, walked: paging.Walk) -> List<Text> {
-  [address_line(lead, address)] + walked.steps.map(step => step_line(step))
+fn page_lines(lead: Str, walked: Walk) -> List<Text> {
+  claim result == page_words(lead, walked)
+
+  address = walked.address
+  var lines: List<Text> = [
+    address_line(lead, address, is_large: walked.directory is :large_page(_, _)),
+    directory_line(paging.directory_index(address), walked.directory),
+  ]
+
+  if walked.page_table is some((frame, reading)) {
+    lines.push(table_line(frame, paging.table_index(address), reading))
+  }
+
+  lines
 }
 
-fn address_line(lead: Str, address: Address) -> Text {
+fn address_line(lead: Str, address: Address, is_large: Bool) -> Text {
+  claim result == address_words(lead, address, is_large)
+
+  directory_index = hex.index(paging.directory_index(address))
+  start = "{lead} {hex.address(address)}: directory index {directory_index}"
+  if is_large {
+    return "{start}, offset {hex.large_offset(dump.large_offset(address))}"
+  }
+
   table_index = hex.index(paging.table_index(address))
-  offset = hex.offset(paging.offset(address))
-  "{address_start(lead, address)}, table index {table_index}, offset {offset}"
+  "{start}, table index {table_index}, offset {hex.offset(paging.offset(address))}"
 }
 
-fn address_start(lead: Str, address: Address) -> Text {
-  "{lead} {hex.address(address)}: directory index {hex.index(paging.directory_index(address))}"
-}
-
-fn step_line(step: Step) -> Text {
-  claim result == match step {
-    :directory(index, entry) => directory_words(index, entry)
-    :page_table(frame, index, entry) => table_words(frame, index, true, entry)
-    :missing_table(frame, index) => table_words(frame, index, false, none)
-  }
-
-  match step {
-    :directory(index, entry) => directory_line(index, describe(entry, "table frame"))
-    :page_table(frame, index, entry) => table_line(frame, index, describe(entry, "page frame"))
-    :missing_table(frame, index) =>
-      table_line(frame, index, "not present (no table is written for this frame)")
-  }
-}
-
-fn directory_line(index: paging.Index, contents: Str) -> Text {
-  claim result == "  directory[{hex.index(index)}]      ".bytes + contents
+fn directory_line(index: paging.Index, reading: Reading) -> Text {
+  claim result == directory_words(index, reading)
 
   place = "directory[{hex.index(index)}]"
-  "  {place.pad_end(table_place(0, 0).size)}  {contents}"
+  "  {place.pad_end(table_place(0, 0).size)}  {describe(reading, "table frame")}"
 }
 
-fn table_line(frame: paging.Frame, index: paging.Index, contents: Str) -> Text {
-  "  {table_place(frame, index)}  {contents}"
+fn table_line(frame: paging.Frame, index: paging.Index, reading: Reading) -> Text {
+  claim result == table_words(frame, index, reading)
+
+  "  {table_place(frame, index)}  {describe(reading, "page frame")}"
 }
 
 fn table_place(frame: paging.Frame, index: paging.Index) -> Text {
   "table {hex.frame(frame)}[{hex.index(index)}]"
 }
 
-fn describe(listed: Entry?, frame_label: Str) -> Text {
-  claim result == entry_words(listed, frame_label)
+fn describe(reading: Reading, frame_label: Str) -> Text {
+  claim result == reading_words(reading, frame_label)
 
-  entry = listed else return "not present (no entry is written for this index)"
+  match reading {
+    :entry(entry) => describe_entry(entry, frame_label)
+    :no_entry => "not present (no entry is written for this index)"
+    :no_table => "not present (no table is written for this frame)"
+    :word(word, at) => {
+      entry = dump.decode(word)
+      if not entry.is_present { return "not present ({source(word, at)})" }
+      "{describe_entry(entry, frame_label)} ({source(word, at)})"
+    }
+    :large_page(word, at) => {
+      page = Entry { ..dump.decode(word), frame: dump.large_page_frame(word) }
+      "{describe_entry(page, "4 MB page frame")} ({source(word, at)})"
+    }
+    :left_out(at) => "not present (no entry is written, so {source(0, at)})"
+    :unknown(_) => "unknown"
+  }
+}
+
+fn source(word: Word, at: Address) -> Text { "{hex.word(word)} at {hex.address(at)}" }
+
+fn describe_entry(entry: Entry, frame_label: Str) -> Text {
+  claim result == entry_words(entry, frame_label)
+
   present = if entry.is_present { "present" } else { "not present" }
   writable = if entry.is_writable { "writable" } else { "read-only" }
   user = if entry.is_user { "user" } else { "kernel only" }
@@ -153,44 +174,55 @@ spec fn opening_words(access: Access) -> [u8] {
   }
 }
 
-spec fn address_words(lead: [u8], address: Address) -> [u8] {
-  lead
-    + " {hex.address(address)}: directory index {hex.index(address / 0x40_0000)}, "
-    + "table index {hex.index(address / 4096 % 1024)}, offset {hex.offset(address % 4096)}"
-}
-
-spec fn page_words(tables: Tables, lead: [u8], address: Address) -> [[u8]] {
-  first = paging.selected_directory_entry(tables, address)
-  second = paging.selected_table_entry(tables, address)
-  top = [address_words(lead, address), directory_words(address / 0x40_0000, first)]
-  if first is some(parent) and parent.is_present {
-    is_written = tables.by_frame.has(parent.frame)
-    return top + [table_words(parent.frame, address / 4096 % 1024, is_written, second)]
+spec fn address_words(lead: [u8], address: Address, is_large: Bool) -> [u8] {
+  start = lead + " {hex.address(address)}: directory index {hex.index(address / 0x40_0000)}, "
+  if is_large {
+    return start + "offset {hex.large_offset(address % 0x40_0000)}"
   }
 
-  top
+  start + "table index {hex.index(address / 4096 % 1024)}, offset {hex.offset(address % 4096)}"
 }
 
-spec fn directory_words(index: paging.Index, listed: Entry?) -> [u8] {
-  "  directory[{hex.index(index)}]      ".bytes + entry_words(listed, "table frame")
+spec fn page_words(lead: [u8], walked: Walk) -> [[u8]] {
+  top = [
+    address_words(lead, walked.address, walked.directory is :large_page(_, _)),
+    directory_words(walked.address / 0x40_0000, walked.directory),
+  ]
+
+  (frame, reading) = walked.page_table else return top
+  top + [table_words(frame, walked.address / 4096 % 1024, reading)]
 }
 
-spec fn table_words(
-  frame: paging.Frame,
-  index: paging.Index,
-  is_written: Bool,
-  listed: Entry?,
-) -> [u8] {
-  place = "  table {hex.frame(frame)}[{hex.index(index)}]  ".bytes
-  if not is_written {
-    return place + "not present (no table is written for this frame)"
+spec fn directory_words(index: paging.Index, reading: Reading) -> [u8] {
+  "  directory[{hex.index(index)}]      ".bytes + reading_words(reading, "table frame")
+}
+
+spec fn table_words(frame: paging.Frame, index: paging.Index, reading: Reading) -> [u8] {
+  "  table {hex.frame(frame)}[{hex.index(index)}]  ".bytes + reading_words(reading, "page frame")
+}
+
+spec fn reading_words(reading: Reading, frame_label: [u8]) -> [u8] {
+  match reading {
+    :entry(entry) => entry_words(entry, frame_label)
+    :no_entry => "not present (no entry is written for this index)"
+    :no_table => "not present (no table is written for this frame)"
+    :word(word, at) => if dump.entry_of(word).is_present {
+      entry_words(dump.entry_of(word), frame_label) + source_words(word, at)
+    } else {
+      "not present".bytes + source_words(word, at)
+    }
+    :large_page(word, at) => {
+      page = Entry { ..dump.entry_of(word), frame: word / 0x40_0000 * 1024 }
+      entry_words(page, "4 MB page frame") + source_words(word, at)
+    }
+    :left_out(at) => "not present (no entry is written, so {hex.word(0)} at {hex.address(at)})"
+    :unknown(_) => "unknown"
   }
-
-  place + entry_words(listed, "page frame")
 }
 
-spec fn entry_words(listed: Entry?, frame_label: [u8]) -> [u8] {
-  entry = listed else return "not present (no entry is written for this index)"
+spec fn source_words(word: Word, at: Address) -> [u8] { " ({hex.word(word)} at {hex.address(at)})" }
+
+spec fn entry_words(entry: Entry, frame_label: [u8]) -> [u8] {
   (if entry.is_present { "present, " } else { "not present, " }).bytes
     + (if entry.is_writable { "writable, " } else { "read-only, " })
     + (if entry.is_user { "user, " } else { "kernel only, " })

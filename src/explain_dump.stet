@@ -10,60 +10,20 @@ pub fn dump_walk(memory: Dump, access: Access) -> Answer {
   claim never panics
   claim result.is_decided == span.is_certain(followed.outcome)
   claim result.lines
-    == dump_page_words(opening_words(access), followed.first)
+    == page_words(opening_words(access), followed.first)
       + (if followed.second is some(walked) {
-        dump_page_words("continues in the next page at", walked)
+        page_words("continues in the next page at", walked)
       } else {
         []
       })
       + [dump_outcome_words(followed.outcome, access)]
 
   spanned = span.through_dump(memory, access)
-  var lines = dump_page_lines(opening(access), spanned.first)
-  if spanned.second is some(walked) { lines.append(dump_page_lines(continuation, walked)) }
+  var lines = page_lines(opening(access), spanned.first)
+  if spanned.second is some(walked) { lines.append(page_lines(continuation, walked)) }
   lines.push(dump_outcome_line(spanned.outcome, access))
   Answer { lines, is_decided: spanned.outcome.is_decided() }
 }
-
-fn dump_page_lines(lead: Str, walked: dump.Walk) -> List<Text> {
-  claim result == dump_page_words(lead, walked)
-
-  address = walked.address
-  var lines = [
-    if walked.directory is :large_page(_, _) {
-      "{address_start(lead, address)}, offset {hex.large_offset(dump.large_offset(address))}"
-    } else {
-      address_line(lead, address)
-    },
-    directory_line(paging.directory_index(address), describe_word(walked.directory, "table frame")),
-  ].list()
-
-  if walked.page_table is some((frame, reading)) {
-    lines.push(table_line(frame, paging.table_index(address), describe_word(reading, "page frame")))
-  }
-
-  lines
-}
-
-fn describe_word(reading: Reading, frame_label: Str) -> Text {
-  claim result == reading_words(reading, frame_label)
-
-  match reading {
-    :word(word, at) => {
-      entry = dump.decode(word)
-      if not entry.is_present { return "not present ({source(word, at)})" }
-      "{describe(entry, frame_label)} ({source(word, at)})"
-    }
-    :large_page(word, at) => {
-      page = Entry { ..dump.decode(word), frame: dump.large_page_frame(word) }
-      "{describe(page, "4 MB page frame")} ({source(word, at)})"
-    }
-    :left_out(at) => "not present (no entry is written, so {source(0, at)})"
-    :unknown(_) => "unknown"
-  }
-}
-
-fn source(word: Word, at: Address) -> Text { "{hex.word(word)} at {hex.address(at)}" }
 
 fn dump_outcome_line(outcome: Outcome, access: Access) -> Text {
   claim result == dump_outcome_words(outcome, access)
@@ -79,47 +39,6 @@ fn error_code(cause: Cause, access: Access) -> Int {
 
 // The terms that the claims use. They're written from README.md, and share only hex.stet with the
 // code.
-
-spec fn dump_page_words(lead: [u8], walked: dump.Walk) -> [[u8]] {
-  address = walked.address
-  top = [
-    if walked.directory is :large_page(_, _) {
-      large_address_words(lead, address)
-    } else {
-      address_words(lead, address)
-    },
-    "  directory[{hex.index(address / 0x40_0000)}]      ".bytes
-      + reading_words(walked.directory, "table frame"),
-  ]
-
-  (frame, reading) = walked.page_table else return top
-  place = "  table {hex.frame(frame)}[{hex.index(address / 4096 % 1024)}]  ".bytes
-  top + [place + reading_words(reading, "page frame")]
-}
-
-spec fn large_address_words(lead: [u8], address: Address) -> [u8] {
-  lead
-    + " {hex.address(address)}: directory index {hex.index(address / 0x40_0000)}, "
-    + "offset {hex.large_offset(address % 0x40_0000)}"
-}
-
-spec fn reading_words(reading: Reading, frame_label: [u8]) -> [u8] {
-  match reading {
-    :word(word, at) => if dump.entry_of(word).is_present {
-      entry_words(dump.entry_of(word), frame_label) + source_words(word, at)
-    } else {
-      "not present".bytes + source_words(word, at)
-    }
-    :large_page(word, at) => {
-      page = Entry { ..dump.entry_of(word), frame: word / 0x40_0000 * 1024 }
-      entry_words(page, "4 MB page frame") + source_words(word, at)
-    }
-    :left_out(at) => "not present (no entry is written, so {hex.word(0)} at {hex.address(at)})"
-    :unknown(_) => "unknown"
-  }
-}
-
-spec fn source_words(word: Word, at: Address) -> [u8] { " ({hex.word(word)} at {hex.address(at)})" }
 
 spec fn dump_outcome_words(outcome: Outcome, access: Access) -> [u8] {
   :of_byte(:fault(_, _, cause)) = outcome else return outcome_words(outcome)
@@ -175,7 +94,7 @@ pub proof fn headings_answer_as_rows(written: Dump, dumped: Dump, access: Access
   }
 }
 
-proof fn pages_read_alike(lead: [u8], one: dump.Walk, other: dump.Walk) {
+proof fn pages_read_alike(lead: [u8], one: Walk, other: Walk) {
   require dump.with_zeros(one) == dump.with_zeros(other)
-  claim differ_only_in_notes(dump_page_words(lead, one), dump_page_words(lead, other))
+  claim differ_only_in_notes(page_words(lead, one), page_words(lead, other))
 }

@@ -1,6 +1,6 @@
 // How numbers are written, in the table, at the prompt and in the answers.
-import ./dump { LargeOffset, Word }
-import ./paging { Address, Frame, Index, Offset }
+import ./dump { LargeOffset }
+import ./paging { Address, Frame, Index, Offset, Word }
 
 // The 0x is required, so that nobody has to guess whether 1000 is decimal.
 pub fn parse(word: Str) -> Int? {

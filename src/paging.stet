@@ -1,6 +1,7 @@
 // A two-level page table, and the walk that translates an address through it.
 
 pub type Address = Int where 0 <= it <= 0xffff_ffff
+pub type Word = Int where 0 <= it <= 0xffff_ffff
 pub type Frame = Int where 0 <= it <= 0xf_ffff
 pub type Index = Int where 0 <= it <= 0x3ff
 pub type Offset = Int where 0 <= it <= 0xfff
@@ -30,17 +31,38 @@ pub type Outcome =
   | unknown_word(Address)
   | depends_on_processor
 
-// One entry that a walk read. The entry is none if its index isn't listed.
-pub type Step =
-  | directory(Index, Entry?)
-  | page_table(Frame, Index, Entry?)
-  | missing_table(Frame, Index)
+// What a walk finds in an entry's place. The first three come from a text without cr3. The others
+// come from a dump, and have the address of the entry's word.
+pub type Reading =
+  | entry(Entry)
+  | no_entry  // the index isn't listed
+  | no_table  // no table is written for the frame
+  | word(Word, Address)
+  | large_page(Word, Address)  // a directory's word that maps a 4 MB page
+  | left_out(Address)          // 0, because the entry isn't listed under its frame's heading
+  | unknown(Address)
 
-pub data Walk { steps: List<Step>, outcome: Outcome }
+// A page table is given with the frame that it's in.
+pub data Walk {
+  address: Address,
+  directory: Reading,
+  page_table: (Frame, Reading)? = none,
+  outcome: Outcome,
+}
 
 pub fn directory_index(address: Address) -> Index { address >> 22 }
 pub fn table_index(address: Address) -> Index { (address >> 12) & 0x3ff }
 pub fn offset(address: Address) -> Offset { address & 0xfff }
+
+pub fn Tables.read_directory(self, index: Index) -> Reading { read_entry(@directory, index) }
+
+pub fn Tables.read(self, frame: Frame, index: Index) -> Reading {
+  read_entry(@by_frame.get(frame) else return :no_table, index)
+}
+
+fn read_entry(entries: Entries, index: Index) -> Reading {
+  if entries.get(index) is some(entry) { :entry(entry) } else { :no_entry }
+}
 
 // Returns the reason that this entry's permission bits deny the access, if they do.
 pub fn Entry.denial(self, access: Access) -> Cause? {
@@ -93,40 +115,32 @@ pub fn walk(tables: Tables, access: Access) -> Walk {
       }
   }
 
-  // The steps are the entries that were read, and a table is read only through a present entry.
-  claim result.steps.size == if is_present(first) { 2 } else { 1 }
-  claim result.steps[0] == :directory(access.address / 0x40_0000, first)
-  claim if first is some(parent) and parent.is_present {
-    result.steps[1]
-      == if tables.by_frame.has(parent.frame) {
-        Step.page_table(parent.frame, access.address / 4096 % 1024, second)
-      } else {
-        Step.missing_table(parent.frame, access.address / 4096 % 1024)
-      }
-  }
+  // The readings are the entries that were read, and a table is read only through a present entry.
+  claim result.address == access.address
+  claim result.directory == directory_reading(tables, access.address / 0x40_0000)
+  claim result.page_table
+    == if first is some(parent) and parent.is_present {
+      some((parent.frame, reading_at(tables, parent.frame, access.address / 4096 % 1024)))
+    } else {
+      none
+    }
 
   address = access.address
-  directory_entry = tables.directory.get(directory_index(address))
-  var steps: List<Step> = [:directory(directory_index(address), directory_entry)]
-  parent = if_present(directory_entry)
-    else return Walk { steps, outcome: :fault(address, :directory, :not_present) }
+  directory = tables.read_directory(directory_index(address))
+  parent = if_present(directory)
+    else return Walk { address, directory, outcome: :fault(address, :directory, :not_present) }
 
-  entries = tables.by_frame.get(parent.frame) else {
-    steps.push(:missing_table(parent.frame, table_index(address)))
-    return Walk { steps, outcome: :fault(address, :page_table, :not_present) }
+  reading = tables.read(parent.frame, table_index(address))
+  outcome: Outcome = match if_present(reading) {
+    some(page) => check_permissions(access, parent, page)
+    none => :fault(address, :page_table, :not_present)
   }
 
-  table_entry = entries.get(table_index(address))
-  steps.push(:page_table(parent.frame, table_index(address), table_entry))
-  page = if_present(table_entry)
-    else return Walk { steps, outcome: :fault(address, :page_table, :not_present) }
-
-  Walk { steps, outcome: check_permissions(access, parent, page) }
+  Walk { address, directory, page_table: (parent.frame, reading), outcome }
 }
 
-fn if_present(listed: Entry?) -> Entry? {
-  entry = try listed
-  if entry.is_present { entry } else { none }
+fn if_present(reading: Reading) -> Entry? {
+  if reading is :entry(entry) and entry.is_present { entry } else { none }
 }
 
 // The terms that the claims use. They're written from the spec, and share no code with the walk.
@@ -139,6 +153,15 @@ pub spec fn selected_table_entry(tables: Tables, address: Address) -> Entry? {
   parent = try selected_directory_entry(tables, address)
   entries = try tables.by_frame.get(parent.frame)
   entries.get(address / 4096 % 1024)
+}
+
+pub spec fn directory_reading(tables: Tables, index: Index) -> Reading {
+  if tables.directory.has(index) { :entry(tables.directory[index]) } else { :no_entry }
+}
+
+pub spec fn reading_at(tables: Tables, frame: Frame, index: Index) -> Reading {
+  if not tables.by_frame.has(frame) { return :no_table }
+  if tables.by_frame[frame].has(index) { :entry(tables.by_frame[frame][index]) } else { :no_entry }
 }
 
 pub spec fn is_present(listed: Entry?) -> Bool { listed is some(entry) and entry.is_present }

@@ -52,7 +52,9 @@ test "the kernel needs no user bit, but can't write to a read-only page" {
 test "a frame with no table has no present entries" {
   tables = Tables { ..tables_with("PWU", "PWU"), by_frame: Map() }
   expect walk(tables, Access { address, is_write: false, is_user: false }) == Walk {
-    steps: [:directory(0x020, entry("PWU", 0x101)), :missing_table(0x101, 0x04a)],
+    address,
+    directory: :entry(entry("PWU", 0x101)),
+    page_table: (0x101, :no_table),
     outcome: :fault(address, :page_table, :not_present),
   }
 }

@@ -1,6 +1,6 @@
 // Follows all of an access's bytes, into the next page if they run over the end of the first.
 import ./dump { Dump }
-import ./paging { Access, Address, Tables }
+import ./paging { Access, Address, Tables, Walk }
 
 // The physical addresses of bytes that lie together.
 pub data Range { first: Address, last: Address }
@@ -18,10 +18,9 @@ pub fn Outcome.is_decided(self) -> Bool {
 
 // The second walk is of the next page's first byte, and is made only if the first succeeds. The
 // outcome is the whole access's.
-pub data TableSpan { first: paging.Walk, second: paging.Walk? = none, outcome: Outcome }
-pub data DumpSpan { first: dump.Walk, second: dump.Walk? = none, outcome: Outcome }
+pub data Span { first: Walk, second: Walk? = none, outcome: Outcome }
 
-pub fn through_tables(tables: Tables, access: Access) -> TableSpan {
+pub fn through_tables(tables: Tables, access: Access) -> Span {
   spec room = 4096 - access.address % 4096
 
   claim never panics
@@ -53,18 +52,18 @@ pub fn through_tables(tables: Tables, access: Access) -> TableSpan {
   }
 
   first = paging.walk(tables, access)
-  :physical(start) = first.outcome else return TableSpan { first, outcome: :of_byte(first.outcome) }
+  :physical(start) = first.outcome else return Span { first, outcome: :of_byte(first.outcome) }
   if not runs_over(access, is_large: false) {
-    return TableSpan { first, outcome: in_one_page(access, start) }
+    return Span { first, outcome: in_one_page(access, start) }
   }
 
   second = paging.walk(tables, next_page(access))
   :physical(next) = second.outcome
-    else return TableSpan { first, second, outcome: :of_byte(second.outcome) }
-  TableSpan { first, second, outcome: in_two_pages(access, start, next) }
+    else return Span { first, second, outcome: :of_byte(second.outcome) }
+  Span { first, second, outcome: in_two_pages(access, start, next) }
 }
 
-pub fn through_dump(memory: Dump, access: Access) -> DumpSpan {
+pub fn through_dump(memory: Dump, access: Access) -> Span {
   spec is_large =
     dump.selected_directory_word(memory, access.address) is some(word) and dump.has_bit_7(word)
   spec room = if is_large {
@@ -106,9 +105,9 @@ pub fn through_dump(memory: Dump, access: Access) -> DumpSpan {
   }
 
   first = memory.walk(access)
-  :physical(start) = first.outcome else return DumpSpan { first, outcome: :of_byte(first.outcome) }
+  :physical(start) = first.outcome else return Span { first, outcome: :of_byte(first.outcome) }
   if not runs_over(access, is_large: first.page_table is none) {
-    return DumpSpan { first, outcome: in_one_page(access, start) }
+    return Span { first, outcome: in_one_page(access, start) }
   }
 
   prove every at in 0..access.size {
@@ -117,8 +116,8 @@ pub fn through_dump(memory: Dump, access: Access) -> DumpSpan {
 
   second = memory.walk(next_page(access))
   :physical(next) = second.outcome
-    else return DumpSpan { first, second, outcome: :of_byte(second.outcome) }
-  DumpSpan { first, second, outcome: in_two_pages(access, start, next) }
+    else return Span { first, second, outcome: :of_byte(second.outcome) }
+  Span { first, second, outcome: in_two_pages(access, start, next) }
 }
 
 fn runs_over(access: Access, is_large: Bool) -> Bool {
@@ -127,7 +126,7 @@ fn runs_over(access: Access, is_large: Bool) -> Bool {
 }
 
 // Returns an access of the first byte in the page where this one ends.
-pub fn next_page(access: Access) -> Access {
+fn next_page(access: Access) -> Access {
   Access { ..access, address: access.last_address() / 4096 * 4096, size: 1 }
 }
 
@@ -221,7 +220,7 @@ spec fn place_of(outcome: Outcome, at: Int) -> Int? {
 }
 
 // The two differ only where one has an entry that's left out, and the other a word that's 0.
-pub spec fn read_same_words(one: DumpSpan, other: DumpSpan) -> Bool {
+pub spec fn read_same_words(one: Span, other: Span) -> Bool {
   one.outcome == other.outcome
     and dump.with_zeros(one.first) == dump.with_zeros(other.first)
     and match (one.second, other.second) {

@@ -1,9 +1,9 @@
 // Reads a page table from the text that its user writes. sample_table.txt shows the format.
 part table_format
 
-import ./dump { Dump, Rows, Word }
+import ./dump { Dump, Rows }
 import ./hex
-import ./paging { Address, Entries, Entry, Frame, Index, Tables }
+import ./paging { Address, Entries, Entry, Frame, Index, Tables, Word }
 
 pub const sample: Str = embed "sample_table.txt"
 
