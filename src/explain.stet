@@ -3,37 +3,41 @@ part explain_dump
 
 import ./dump { Dump }
 import ./hex
-import ./paging { Access, Address, Cause, Entry, Level, Reading, Tables, Walk, Word }
+import ./paging { Access, Address, Cause, Entry, Level, Reading, Walk, Word }
 import ./span { Outcome, Range }
+import ./walking { Contents }
 
-const continuation = "continues in the next page at"
+// It's undecided if its last line is "can't tell".
+pub data Answer { lines: List<Text>, is_decided: Bool }
 
-// For each page that's walked, returns a line for the address and one for each entry that's read.
-// The last line is the outcome.
-pub fn walk(tables: Tables, access: Access) -> List<Text> {
-  spec first = paging.selected_directory_entry(tables, access.address)
-  spec second = paging.selected_table_entry(tables, access.address)
-  spec followed = span.through_tables(tables, access)
+// For each page that's walked, an answer has a line for the address and one for each entry that's
+// read. The last line is the outcome.
+pub fn answer(contents: Contents, access: Access) -> Answer {
+  spec followed = span.follow(contents, access)
 
   claim never panics
-  claim result
+  claim result.is_decided == span.is_certain(followed.outcome)
+  claim result.lines
     == page_words(opening_words(access), followed.first)
       + (if followed.second is some(walked) {
         page_words("continues in the next page at", walked)
       } else {
         []
       })
-      + [outcome_words(followed.outcome)]
+      + [last_words(contents, access, followed.outcome)]
 
-  claim if access.size == 1 {
-    result[result.size - 1] == one_byte_words(first, second, access)
+  claim if contents is :tables(tables) and access.size == 1 {
+    result.lines[result.lines.size - 1] == one_byte_words(tables, access)
   }
 
-  spanned = span.through_tables(tables, access)
+  spanned = span.follow(contents, access)
   var lines = page_lines(opening(access), spanned.first)
-  if spanned.second is some(walked) { lines.append(page_lines(continuation, walked)) }
-  lines.push(outcome_line(spanned.outcome))
-  lines
+  if spanned.second is some(walked) {
+    lines.append(page_lines("continues in the next page at", walked))
+  }
+
+  lines.push(last_line(contents, access, spanned.outcome))
+  Answer { lines, is_decided: spanned.outcome.is_decided() }
 }
 
 // Returns the words that come before the address.
@@ -121,6 +125,22 @@ fn describe_entry(entry: Entry, frame_label: Str) -> Text {
   writable = if entry.is_writable { "writable" } else { "read-only" }
   user = if entry.is_user { "user" } else { "kernel only" }
   "{present}, {writable}, {user}, {frame_label} {hex.frame(entry.frame)}"
+}
+
+// Only a dump's fault has an error code.
+fn last_line(contents: Contents, access: Access, outcome: Outcome) -> Text {
+  claim result == last_words(contents, access, outcome)
+
+  if contents is :dump(_) and outcome is :of_byte(:fault(_, _, cause)) {
+    return "{outcome_line(outcome)}, error code 0x{error_code(cause, access)}"
+  }
+
+  outcome_line(outcome)
+}
+
+// This is what an x86 pushes for the fault. It's under 8, so it reads the same in any base.
+fn error_code(cause: Cause, access: Access) -> Int {
+  Int(cause != :not_present) + 2 * Int(access.is_write) + 4 * Int(access.is_user)
 }
 
 fn outcome_line(outcome: Outcome) -> Text {
@@ -230,7 +250,9 @@ spec fn entry_words(entry: Entry, frame_label: [u8]) -> [u8] {
     + " {hex.frame(entry.frame)}"
 }
 
-spec fn one_byte_words(first: Entry?, second: Entry?, access: Access) -> [u8] {
+spec fn one_byte_words(tables: paging.Tables, access: Access) -> [u8] {
+  first = paging.selected_directory_entry(tables, access.address)
+  second = paging.selected_table_entry(tables, access.address)
   fault = "page fault at {hex.address(access.address)}, ".bytes
   if not paging.is_present(first) { return fault + "directory level: not present (P is clear)" }
   if not paging.is_present(second) { return fault + "page table level: not present (P is clear)" }
@@ -238,6 +260,21 @@ spec fn one_byte_words(first: Entry?, second: Entry?, access: Access) -> [u8] {
   if denial_words(second, access) is some(words) { return fault + "page table level: " + words }
   page = second else return []
   "physical address {hex.address(page.frame * 4096 + access.address % 4096)}"
+}
+
+spec fn last_words(contents: Contents, access: Access, outcome: Outcome) -> [u8] {
+  :of_byte(:fault(_, _, cause)) = outcome else return outcome_words(outcome)
+  if contents is :tables(_) { return outcome_words(outcome) }
+  outcome_words(outcome) + ", error code " + code_words(access, cause != :not_present)
+}
+
+spec fn code_words(access: Access, is_denied: Bool) -> Str {
+  match (access.is_user, access.is_write) {
+    (false, false) => if is_denied { "0x1" } else { "0x0" }
+    (false, true) => if is_denied { "0x3" } else { "0x2" }
+    (true, false) => if is_denied { "0x5" } else { "0x4" }
+    (true, true) => if is_denied { "0x7" } else { "0x6" }
+  }
 }
 
 spec fn outcome_words(outcome: Outcome) -> [u8] {

@@ -1,9 +1,16 @@
-import ./fixtures { dump_of, tables_of, user_write }
-import ./table_text
+import ./fixtures { user_write }
+import ./table_text { parse }
+
+// Without cr3, every answer is decided.
+fn lines_of(tables: Contents, access: Access) -> List<Text> {
+  answered = answer(tables, access)
+  expect answered.is_decided
+  answered.lines
+}
 
 test "a successful walk shows both entries and the physical address" {
   access = Access { address: 0xc010_0abc, is_write: false, is_user: false }
-  expect walk(tables_of(table_text.sample), access) == [
+  expect lines_of(parse(table_text.sample), access) == [
     "kernel read of 0xc0100abc: directory index 0x300, table index 0x100, offset 0xabc",
     "  directory[0x300]      present, writable, kernel only, table frame 0x00104",
     "  table 0x00104[0x100]  present, read-only, kernel only, page frame 0x00400",
@@ -12,7 +19,7 @@ test "a successful walk shows both entries and the physical address" {
 }
 
 test "a walk stops at a directory entry that isn't present" {
-  expect walk(tables_of(table_text.sample), user_write(0xbfff_fff0)) == [
+  expect lines_of(parse(table_text.sample), user_write(0xbfff_fff0)) == [
     "user write of 0xbffffff0: directory index 0x2ff, table index 0x3ff, offset 0xff0",
     "  directory[0x2ff]      not present, writable, user, table frame 0x00103",
     "page fault at 0xbffffff0, directory level: not present (P is clear)",
@@ -20,11 +27,11 @@ test "a walk stops at a directory entry that isn't present" {
 }
 
 test "an entry or a table that was never written is pointed out" {
-  expect walk(tables_of(""), user_write(0))[1]
+  expect lines_of(parse(""), user_write(0))[1]
     == "  directory[0x000]      not present (no entry is written for this index)"
-  expect walk(tables_of("directory\n0x0 PWU 0x7\ntable 0x7"), user_write(0x1000))[2]
+  expect lines_of(parse("directory\n0x0 PWU 0x7\ntable 0x7"), user_write(0x1000))[2]
     == "  table 0x00007[0x001]  not present (no entry is written for this index)"
-  expect walk(tables_of("directory\n0x0 PWU 0x7"), user_write(0x1000))[2]
+  expect lines_of(parse("directory\n0x0 PWU 0x7"), user_write(0x1000))[2]
     == "  table 0x00007[0x001]  not present (no table is written for this frame)"
 }
 
@@ -79,15 +86,16 @@ fn expected_sized(access: Access, answer_for: fn(Access) -> List<Text>) -> List<
   if access.size == 1 { return answer_for(access) }
   var lines = List<Text>(), ranges = List<(Int, Int)>()
   for address in access.address..access.address + access.size {
-    var answer = answer_for(Access { ..access, address, size: 1 })
-    outcome = answer.pop() else panic("the answer is empty")
-    page_size = if answer[1].contains("4 MB") { 0x40_0000 } else { 0x1000 }
+    var answered = answer_for(Access { ..access, address, size: 1 })
+    outcome = answered.pop() else panic("the answer is empty")
+    page_size = if answered[1].contains("4 MB") { 0x40_0000 } else { 0x1000 }
     if address == access.address {
-      answer[0] = answer[0].replace(" of ", " of {access.size} bytes at ")
-      lines.append(answer)
+      answered[0] = answered[0].replace(" of ", " of {access.size} bytes at ")
+      lines.append(answered)
     } else if address % page_size == 0 {
-      answer[0] = "continues in the next page at {answer[0].cut_text(" of ").1 else panic("no of")}"
-      lines.append(answer)
+      answered[0] =
+        "continues in the next page at {answered[0].cut_text(" of ").1 else panic("no of")}"
+      lines.append(answered)
     }
 
     digits = outcome.strip_prefix("physical address 0x") else return lines + [outcome]
@@ -117,7 +125,7 @@ fn check_answer(sized: Access, upper: Written, lower: Written) {
   offset = spelled(bit_range(access.address, 11, 0), 3)
   (table, page) = (spelled(upper.frame, 5), spelled(lower.frame, 5))
   (other_table, other_page) = (spelled(upper.frame ^ 1, 5), spelled(lower.frame ^ 1, 5))
-  tables = tables_of("""
+  tables = parse("""
     table {other_table}
       {in_table} PWU {other_page}
     directory
@@ -145,8 +153,8 @@ fn check_answer(sized: Access, upper: Written, lower: Written) {
     none => "physical address {page}{offset[2..]}"
   })
 
-  expect walk(tables, access) == expected
-  expect walk(tables, sized) == expected_sized(sized, byte => walk(tables, byte))
+  expect lines_of(tables, access) == expected
+  expect lines_of(tables, sized) == expected_sized(sized, byte => lines_of(tables, byte))
 }
 
 test "every combination of bits and access is explained as the spec says" {
@@ -177,7 +185,7 @@ test "any access through any entries is explained as the spec says" (
 fn dumped_answer(words: [(paging.Index, Word)]) -> Answer {
   var memory = Dump { directory_frame: 0x100, by_heading: Map(), by_row: Map() }
   for (index, word) in words { memory.by_row.get_or_insert(0x100, Map())[index] = word }
-  dump_walk(memory, user_write(0x0804_a123))
+  answer(:dump(memory), user_write(0x0804_a123))
 }
 
 test "a dump's answer has each word and where it lies, and a fault's error code" {
@@ -285,9 +293,9 @@ fn check_dump_answer(cr3: Word, access: Access, upper: Word?, lower: Word?) {
   }
 
   rows = memory.map((address, word) => "{spelled(address, 8)}: {spelled(word, 8)}\n")
-  answer = dump_walk(dump_of("cr3 {spelled(cr3, 8)}\n{rows.join("")}"), access)
-  expect answer.lines == expected_sized(access, byte => expected_dump_answer(cr3, memory, byte))
-  expect answer.is_decided == not answer.lines.any(line => line.starts_with("can't tell"))
+  answered = answer(parse("cr3 {spelled(cr3, 8)}\n{rows.join("")}"), access)
+  expect answered.lines == expected_sized(access, byte => expected_dump_answer(cr3, memory, byte))
+  expect answered.is_decided == not answered.lines.any(line => line.starts_with("can't tell"))
 }
 
 test "every combination of pasted bits and access is explained as README.md says" {
@@ -346,7 +354,7 @@ test "a table answers under headings as dumped in full, but shows what's left ou
 
   for place in 0..16 {
     access = user_write(place / 4 * 0x40_0000 + place % 4 * 0x1000)
-    var expected = dump_walk(dump_of(rows), access)
+    var expected = answer(parse(rows), access)
     parent = entry_at(listed, 1, place / 4)
     if parent is none {
       expected.lines[1] = as_left_out(expected.lines[1])
@@ -356,7 +364,7 @@ test "a table answers under headings as dumped in full, but shows what's left ou
       expected.lines[2] = as_left_out(expected.lines[2])
     }
 
-    expect dump_walk(dump_of(headings), access) == expected
+    expect answer(parse(headings), access) == expected
   }
 }
 
@@ -373,7 +381,7 @@ fn each_access_near(boundary: Address, check: fn(Access)) {
 
 test "near a page's end, a sized access is answered as its bytes are" {
   (first, second, frame) = (each(Bits.all).written, each(Bits.all).written, each(0x6, 0x7, 0x8))
-  tables = tables_of("""
+  tables = parse("""
     directory
       0x0 PWU 0x1
       0x1 {second} 0x2
@@ -386,7 +394,7 @@ test "near a page's end, a sized access is answered as its bytes are" {
     """)
 
   each_access_near(each(0x1000, 0x40_0000), access => {
-    expect walk(tables, access) == expected_sized(access, byte => walk(tables, byte))
+    expect lines_of(tables, access) == expected_sized(access, byte => lines_of(tables, byte))
   })
 }
 
@@ -399,12 +407,12 @@ test "near a page's end in a dump, a sized access is answered as its bytes are" 
   if parents[each(0..9)] is some(word) { memory[0x5004] = word }
   if pages[each(0..5)] is some(word) { memory[0x1000] = word }
   rows = memory.map((address, word) => "{spelled(address, 8)}: {spelled(word, 8)}\n")
-  pasted = dump_of("cr3 0x5000\n{rows.join("")}")
+  pasted = parse("cr3 0x5000\n{rows.join("")}")
 
   each_access_near(each(0x1000, 0x2000, 0x40_0000), access => {
-    answer = dump_walk(pasted, access)
-    expect answer.lines
+    answered = answer(pasted, access)
+    expect answered.lines
       == expected_sized(access, byte => expected_dump_answer(0x5000, memory, byte))
-    expect answer.is_decided == not answer.lines.any(line => line.starts_with("can't tell"))
+    expect answered.is_decided == not answered.lines.any(line => line.starts_with("can't tell"))
   })
 }

@@ -8,7 +8,8 @@ import ./explain
 import ./hex
 import ./keeping { Keeper }
 import ./paging { Access }
-import ./table_text { Contents, Mistake }
+import ./table_text { Mistake }
+import ./walking { Contents }
 
 // A text with a mistake replaces the tables too, so that no walk answers from an older version.
 type Loaded = usable(Contents) | broken(Mistake)
@@ -93,10 +94,7 @@ pub fn Session.run_line(edit self, line: Str) -> Next {
   // An access is answered from that text, and isn't answered at all while the text has a mistake.
   claim if commands.parse(line) returns :walk(access) {
     if table_text.parse(old @text) returns contents {
-      not io.print_error called and match contents {
-        :tables(tables) => io.printed() == as_lines(explain.walk(tables, access))
-        :dump(memory) => io.printed() == as_lines(explain.dump_walk(memory, access).lines)
-      }
+      not io.print_error called and io.printed() == as_lines(explain.answer(contents, access).lines)
     } else {
       io.printed() == [] and io.print_error called and @has_complained
     }
@@ -106,8 +104,8 @@ pub fn Session.run_line(edit self, line: Str) -> Next {
   claim @has_undecided_answer
     == (old @has_undecided_answer
       or (commands.parse(line) returns :walk(access)
-        and table_text.parse(old @text) returns :dump(memory)
-        and not explain.dump_walk(memory, access).is_decided))
+        and table_text.parse(old @text) returns contents
+        and not explain.answer(contents, access).is_decided))
 
   claim if commands.parse(line) fails {
     io.printed() == [] and io.print_error called and @has_complained
@@ -131,9 +129,8 @@ pub fn Session.run_line(edit self, line: Str) -> Next {
 
 fn Session.walk(edit self, access: Access) {
   match @loaded {
-    :usable(:tables(tables)) => print_lines(explain.walk(tables, access))
-    :usable(:dump(memory)) => {
-      answer = explain.dump_walk(memory, access)
+    :usable(contents) => {
+      answer = explain.answer(contents, access)
       print_lines(answer.lines)
       if not answer.is_decided { @has_undecided_answer = true }
     }

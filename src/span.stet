@@ -1,6 +1,7 @@
 // Follows all of an access's bytes, into the next page if they run over the end of the first.
 import ./dump { Dump }
-import ./paging { Access, Address, Tables, Walk }
+import ./paging { Access, Address, Walk }
+import ./walking { Contents }
 
 // The physical addresses of bytes that lie together.
 pub data Range { first: Address, last: Address }
@@ -20,63 +21,20 @@ pub fn Outcome.is_decided(self) -> Bool {
 // outcome is the whole access's.
 pub data Span { first: Walk, second: Walk? = none, outcome: Outcome }
 
-pub fn through_tables(tables: Tables, access: Access) -> Span {
-  spec room = 4096 - access.address % 4096
-
-  claim never panics
-  claim result.first == paging.walk(tables, access)
-  claim result.second
-    == if result.first.outcome is :physical(_) and access.size > room {
-      some(paging.walk(tables, byte_of(access, room)))
-    } else {
-      none
-    }
-
-  claim if access.size == 1 { result.outcome == :of_byte(result.first.outcome) }
-
-  // An access succeeds exactly when each of its bytes would, and each lands where it would alone.
-  claim is_success(result.outcome) == all_land(tables, access, access.size)
-  claim if is_success(result.outcome) {
-    has_shape(result.outcome, access.size) and every at in 0..access.size {
-      paging.walk(tables, byte_of(access, at)).outcome is :physical(physical)
-        and physical == place_of(result.outcome, at)
-    }
-  }
-
-  // Otherwise the first byte that doesn't land decides, and a fault has its address.
-  claim every at in 0..access.size {
-    if all_land(tables, access, at)
-        and paging.walk(tables, byte_of(access, at)).outcome is :fault(_, level, cause) {
-      result.outcome == :of_byte(:fault(access.address + at, level, cause))
-    }
-  }
-
-  first = paging.walk(tables, access)
-  :physical(start) = first.outcome else return Span { first, outcome: :of_byte(first.outcome) }
-  if not runs_over(access, is_large: false) {
-    return Span { first, outcome: in_one_page(access, start) }
-  }
-
-  second = paging.walk(tables, next_page(access))
-  :physical(next) = second.outcome
-    else return Span { first, second, outcome: :of_byte(second.outcome) }
-  Span { first, second, outcome: in_two_pages(access, start, next) }
-}
-
-pub fn through_dump(memory: Dump, access: Access) -> Span {
-  spec is_large =
-    dump.selected_directory_word(memory, access.address) is some(word) and dump.has_bit_7(word)
-  spec room = if is_large {
-    0x40_0000 - access.address % 0x40_0000
+pub fn follow(contents: Contents, access: Access) -> Span {
+  spec page_size = if walking.walk(contents, access).directory is :large_page(_, _) {
+    0x40_0000
   } else {
-    4096 - access.address % 4096
+    4096
   }
 
+  spec room = page_size - access.address % page_size
+
   claim never panics
-  claim result.first == memory.walk(access)
+  claim result.first == walking.walk(contents, access)
   claim result.second
     == if result.first.outcome is :physical(_) and access.size > room {
-      some(memory.walk(byte_of(access, room)))
+      some(walking.walk(contents, byte_of(access, room)))
     } else {
       none
     }
@@ -84,37 +42,28 @@ pub fn through_dump(memory: Dump, access: Access) -> Span {
   claim if access.size == 1 { result.outcome == :of_byte(result.first.outcome) }
 
   // An access succeeds exactly when each of its bytes would, and each lands where it would alone.
-  claim is_success(result.outcome) == all_land_in_dump(memory, access, access.size)
+  claim is_success(result.outcome) == all_land(contents, access, access.size)
   claim if is_success(result.outcome) {
     has_shape(result.outcome, access.size) and every at in 0..access.size {
-      dump.right_outcome(memory, byte_of(access, at)) is :physical(physical)
+      outcome_at(contents, access, at) is :physical(physical)
         and physical == place_of(result.outcome, at)
     }
   }
 
   // Otherwise the first byte that doesn't land decides, and a fault has its address.
   claim every at in 0..access.size {
-    if all_land_in_dump(memory, access, at) {
-      match dump.right_outcome(memory, byte_of(access, at)) {
-        :fault(_, level, cause) =>
-          result.outcome == :of_byte(:fault(access.address + at, level, cause))
-        :physical(_) => true
-        undecided => result.outcome == :of_byte(undecided)
-      }
+    if all_land(contents, access, at) and outcome_at(contents, access, at) is not :physical(_) {
+      result.outcome == :of_byte(outcome_at(contents, access, at))
     }
   }
 
-  first = memory.walk(access)
+  first = walking.walk(contents, access)
   :physical(start) = first.outcome else return Span { first, outcome: :of_byte(first.outcome) }
-  if not runs_over(access, is_large: first.page_table is none) {
+  if not runs_over(access, is_large: first.directory is :large_page(_, _)) {
     return Span { first, outcome: in_one_page(access, start) }
   }
 
-  prove every at in 0..access.size {
-    if at < room { follows(memory, access, 0, at) } else { follows(memory, access, room, at) }
-  }
-
-  second = memory.walk(next_page(access))
+  second = walking.walk(contents, next_page(access))
   :physical(next) = second.outcome
     else return Span { first, second, outcome: :of_byte(second.outcome) }
   Span { first, second, outcome: in_two_pages(access, start, next) }
@@ -153,33 +102,17 @@ spec fn byte_of(access: Access, at: Int) -> Access {
   Access { address: access.address + at, is_write: access.is_write, is_user: access.is_user }
 }
 
-spec fn all_land(tables: Tables, access: Access, count: Int) -> Bool {
-  require count <= access.size
+// Returns what the byte at this position would get by itself.
+spec fn outcome_at(contents: Contents, access: Access, at: Int) -> paging.Outcome {
+  require 0 <= at < access.size
 
-  every at in 0..count {
-    paging.allows(paging.selected_directory_entry(tables, access.address + at), access)
-      and paging.allows(paging.selected_table_entry(tables, access.address + at), access)
-  }
+  walking.walk(contents, byte_of(access, at)).outcome
 }
 
-spec fn all_land_in_dump(memory: Dump, access: Access, count: Int) -> Bool {
+spec fn all_land(contents: Contents, access: Access, count: Int) -> Bool {
   require count <= access.size
 
-  every at in 0..count {
-    dump.right_outcome(memory, byte_of(access, at)) is :physical(_)
-  }
-}
-
-// If the byte at `from` lands, the one at `at` lands just as far beyond it as it was.
-spec fn follows(memory: Dump, access: Access, from: Int, at: Int) -> Bool {
-  require 0 <= from <= at < access.size
-
-  if dump.right_outcome(memory, byte_of(access, from)) is :physical(start) {
-    dump.right_outcome(memory, byte_of(access, at)) is :physical(physical)
-      and physical == start + at - from
-  } else {
-    true
-  }
+  every at in 0..count { outcome_at(contents, access, at) is :physical(_) }
 }
 
 spec fn is_success(outcome: Outcome) -> Bool {
@@ -232,18 +165,12 @@ pub spec fn read_same_words(one: Span, other: Span) -> Bool {
 
 // Nobody is sent to mend the wrong page: a fault's address is one of the access's bytes, and gives
 // that same fault when it's tried alone.
-pub proof fn fault_repeats_at_its_address(tables: Tables, memory: Dump, access: Access) {
-  spec in_tables = through_tables(tables, access).outcome
-  spec in_dump = through_dump(memory, access).outcome
+pub proof fn fault_repeats_at_its_address(contents: Contents, access: Access) {
+  spec outcome = follow(contents, access).outcome
 
-  claim if in_tables is :of_byte(:fault(address, _, _)) {
+  claim if outcome is :of_byte(:fault(address, _, _)) {
     access.address <= address < access.address + access.size
-      and through_tables(tables, byte_of(access, address - access.address)).outcome == in_tables
-  }
-
-  claim if in_dump is :of_byte(:fault(address, _, _)) {
-    access.address <= address < access.address + access.size
-      and through_dump(memory, byte_of(access, address - access.address)).outcome == in_dump
+      and follow(contents, byte_of(access, address - access.address)).outcome == outcome
   }
 }
 
@@ -256,14 +183,14 @@ pub proof fn ignores_what_was_not_pasted(part: Dump, whole: Dump, access: Access
     }
   }
 
-  claim if is_certain(through_dump(part, access).outcome) {
-    read_same_words(through_dump(whole, access), through_dump(part, access))
+  claim if is_certain(follow(:dump(part), access).outcome) {
+    read_same_words(follow(:dump(whole), access), follow(:dump(part), access))
   }
 }
 
 // Nobody is sent to dump a word that they've already given, for either page.
 pub proof fn asks_only_for_what_is_missing(memory: Dump, access: Access) {
-  claim if through_dump(memory, access).outcome is :of_byte(:unknown_word(address)) {
+  claim if follow(:dump(memory), access).outcome is :of_byte(:unknown_word(address)) {
     address % 4 == 0 and dump.known_word(memory, address / 4096, address % 4096 / 4) is none
   }
 }

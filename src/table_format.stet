@@ -151,19 +151,19 @@ spec fn word_in(by_row: Rows, address: Address) -> Word? {
   (try by_row.get(address / 4096)).get(address % 4096 / 4)
 }
 
-spec fn Contents.cr3_frame(self) -> Frame? {
-  if self is :dump(memory) { memory.directory_frame } else { none }
+spec fn cr3_in(contents: Contents) -> Frame? {
+  if contents is :dump(memory) { memory.directory_frame } else { none }
 }
 
-spec fn Contents.has_table(self, frame: Frame) -> Bool {
-  match self {
+spec fn has_table(contents: Contents, frame: Frame) -> Bool {
+  match contents {
     :tables(tables) => tables.by_frame.has(frame)
     :dump(memory) => memory.by_heading.has(frame)
   }
 }
 
-spec fn Contents.entry(self, section: Section, index: Index) -> Entry? {
-  match self {
+spec fn loaded_entry(contents: Contents, section: Section, index: Index) -> Entry? {
+  match contents {
     :tables(tables) => entry_in(tables.directory, tables.by_frame, section, index)
     :dump(memory) => entry_in(Map(), memory.by_heading, section, index)
   }
@@ -177,7 +177,7 @@ pub proof fn keeps_every_entry(text: Str, at: Int) {
 
   claim if parse(text) returns contents {
     if meaning(lines[at]) is some(:entry(index, entry)) {
-      last_heading(lines[..at]) is some(section) and contents.entry(section, index) == entry
+      last_heading(lines[..at]) is some(section) and loaded_entry(contents, section, index) == entry
     }
   }
 

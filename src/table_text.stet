@@ -4,6 +4,7 @@ part table_format
 import ./dump { Dump, Rows }
 import ./hex
 import ./paging { Address, Entries, Entry, Frame, Index, Tables, Word }
+import ./walking { Contents }
 
 pub const sample: Str = embed "sample_table.txt"
 
@@ -39,9 +40,6 @@ Mistake is Shown {
   fn text(self) -> Text { "line {@line_number}: {@problem.message}" }
 }
 
-// A text that has a cr3 line is a dump.
-pub type Contents = tables(Tables) | dump(Dump)
-
 // With cr3, the directory is a frame like any other, and its section is that frame's page table.
 type Section = directory | page_table(Frame)
 type Line = blank | cr3(Frame) | heading(Section) | entry(Index, Entry) | row(Row)
@@ -62,18 +60,18 @@ pub fn parse(text: Str) -> Contents {
       and is_mistake(lines[mistake.line_number - 1], lines[..mistake.line_number - 1])
   }
 
-  claim if succeeds { result.cr3_frame() == written_cr3(lines) }
+  claim if succeeds { cr3_in(result) == written_cr3(lines) }
 
   // The tables have just the entries and the page tables that are written.
   claim if succeeds {
     every section: Section, index: Index {
-      result.entry(section, index) == written_entry(lines, section, index)
+      loaded_entry(result, section, index) == written_entry(lines, section, index)
     }
   }
 
   claim if succeeds {
     every frame: Frame {
-      result.has_table(frame) == has_heading(lines, :page_table(frame))
+      has_table(result, frame) == has_heading(lines, :page_table(frame))
     }
   }
 

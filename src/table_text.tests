@@ -1,4 +1,12 @@
-import ./fixtures { dump_of, tables_of }
+fn tables_of(text: Str) -> Tables {
+  :tables(tables) = parse(text) else panic("the text has a cr3 line")
+  tables
+}
+
+fn dump_of(text: Str) -> Dump {
+  :dump(memory) = parse(text) else panic("the text has no cr3 line")
+  memory
+}
 
 test "each bit and the frame are read from their own place" {
   tables = tables_of("directory\n0x1 P-- 0xa\n0x2 -W- 0xb\ntable 0xfffff\n0x3ff --U 0xc")
