@@ -1,4 +1,5 @@
 import ./fixtures { user_write }
+import ./walking { Outcome, Walk }
 
 const address = 0x0804_a123  // Directory index 0x020, table index 0x04a, offset 0x123.
 
@@ -11,6 +12,8 @@ fn dump_with(words: [(Address, Word)]) -> Dump {
 
   dump
 }
+
+fn Dump.walk(self, access: paging.Access) -> Walk { walking.walk(:dump(self), access) }
 
 // The directory's word has to name frame 0x101 for the table's to be read.
 fn outcome(directory_word: Word, table_word: Word) -> Outcome {

@@ -3,9 +3,9 @@ part explain_dump
 
 import ./dump { Dump }
 import ./hex
-import ./paging { Access, Address, Cause, Entry, Level, Reading, Walk, Word }
+import ./paging { Access, Address, Cause, Entry, Level, Reading, Word }
 import ./span { Outcome, Range }
-import ./walking { Contents }
+import ./walking { Contents, Walk }
 
 // It's undecided if its last line is "can't tell".
 pub data Answer { lines: List<Text>, is_decided: Bool }

@@ -45,6 +45,6 @@ pub proof fn headings_answer_as_rows(written: Dump, dumped: Dump, access: Access
 }
 
 proof fn pages_read_alike(lead: [u8], one: Walk, other: Walk) {
-  require dump.with_zeros(one) == dump.with_zeros(other)
+  require walking.with_zeros(one) == walking.with_zeros(other)
   claim differ_only_in_notes(page_words(lead, one), page_words(lead, other))
 }

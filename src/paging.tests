@@ -1,4 +1,5 @@
 import ./fixtures { user_write }
+import ./walking { Outcome, Walk, walk }
 
 const address = 0x0804_a123  // Directory index 0x020, table index 0x04a, offset 0x123.
 
@@ -16,7 +17,7 @@ fn tables_with(directory_bits: Str, table_bits: Str) -> Tables {
 
 // Walks a user's write of `address` through two entries with these bits.
 fn outcome_with(directory_bits: Str, table_bits: Str) -> Outcome {
-  walk(tables_with(directory_bits, table_bits), user_write(address)).outcome
+  walk(:tables(tables_with(directory_bits, table_bits)), user_write(address)).outcome
 }
 
 test "an address splits into 10, 10 and 12 bits" {
@@ -44,14 +45,14 @@ test "the first level that denies the access is blamed, whichever bit it is" {
 test "the kernel needs no user bit, but can't write to a read-only page" {
   tables = tables_with("PW-", "P--")
   kernel_read = Access { address, is_write: false, is_user: false }
-  expect walk(tables, kernel_read).outcome == :physical(0x1234_5123)
-  expect walk(tables, Access { ..kernel_read, is_write: true }).outcome
+  expect walk(:tables(tables), kernel_read).outcome == :physical(0x1234_5123)
+  expect walk(:tables(tables), Access { ..kernel_read, is_write: true }).outcome
     == :fault(address, :page_table, :write)
 }
 
 test "a frame with no table has no present entries" {
   tables = Tables { ..tables_with("PWU", "PWU"), by_frame: Map() }
-  expect walk(tables, Access { address, is_write: false, is_user: false }) == Walk {
+  expect walk(:tables(tables), Access { address, is_write: false, is_user: false }) == Walk {
     address,
     directory: :entry(entry("PWU", 0x101)),
     page_table: (0x101, :no_table),

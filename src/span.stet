@@ -1,14 +1,14 @@
 // Follows all of an access's bytes, into the next page if they run over the end of the first.
 import ./dump { Dump }
-import ./paging { Access, Address, Walk }
-import ./walking { Contents }
+import ./paging { Access, Address }
+import ./walking { Contents, Walk }
 
 // The physical addresses of bytes that lie together.
 pub data Range { first: Address, last: Address }
 
 // An access of one byte gets that byte's outcome, and so does any access whose bytes don't all
 // land, from the first that doesn't. Any other gets ranges.
-pub type Outcome = of_byte(paging.Outcome) | one_range(Range) | two_ranges(Range, Range)
+pub type Outcome = of_byte(walking.Outcome) | one_range(Range) | two_ranges(Range, Range)
 
 // Returns false for "can't tell".
 pub fn Outcome.is_decided(self) -> Bool {
@@ -103,7 +103,7 @@ spec fn byte_of(access: Access, at: Int) -> Access {
 }
 
 // Returns what the byte at this position would get by itself.
-spec fn outcome_at(contents: Contents, access: Access, at: Int) -> paging.Outcome {
+spec fn outcome_at(contents: Contents, access: Access, at: Int) -> walking.Outcome {
   require 0 <= at < access.size
 
   walking.walk(contents, byte_of(access, at)).outcome
@@ -155,9 +155,9 @@ spec fn place_of(outcome: Outcome, at: Int) -> Int? {
 // The two differ only where one has an entry that's left out, and the other a word that's 0.
 pub spec fn read_same_words(one: Span, other: Span) -> Bool {
   one.outcome == other.outcome
-    and dump.with_zeros(one.first) == dump.with_zeros(other.first)
+    and walking.with_zeros(one.first) == walking.with_zeros(other.first)
     and match (one.second, other.second) {
-      (some(next), some(other_next)) => dump.with_zeros(next) == dump.with_zeros(other_next)
+      (some(next), some(other_next)) => walking.with_zeros(next) == walking.with_zeros(other_next)
       (none, none) => true
       else => false
     }
