@@ -184,4 +184,19 @@ pub proof fn headings_answer_as_rows(written: Dump, dumped: Dump, access: Access
 proof fn pages_read_alike(lead: [u8], one: Walk, other: Walk) {
   require walking.with_zeros(one) == walking.with_zeros(other)
   claim differ_only_in_notes(page_words(lead, one), page_words(lead, other))
+
+  if one.directory is :left_out(at) { zero_takes_note(0, one.address / 0x40_0000, at) }
+  if other.directory is :left_out(at) { zero_takes_note(0, one.address / 0x40_0000, at) }
+  if one.page_table is some((frame, :left_out(at))) {
+    zero_takes_note(frame, one.address / 4096 % 1024, at)
+  }
+
+  if other.page_table is some((frame, :left_out(at))) {
+    zero_takes_note(frame, one.address / 4096 % 1024, at)
+  }
+}
+
+proof fn zero_takes_note(frame: paging.Frame, index: paging.Index, at: Address) {
+  claim adds_note(directory_words(index, :left_out(at)), directory_words(index, :word(0, at)))
+  claim adds_note(table_words(frame, index, :left_out(at)), table_words(frame, index, :word(0, at)))
 }

@@ -81,8 +81,14 @@ fn address_line(lead: Str, address: Address, is_large: Bool) -> Text {
 fn directory_line(index: paging.Index, reading: Reading) -> Text {
   claim result == directory_words(index, reading)
 
-  place = "directory[{hex.index(index)}]"
-  "  {place.pad_end(table_place(0, 0).size)}  {describe(reading, "table frame")}"
+  "  {directory_place(index)}  {describe(reading, "table frame")}"
+}
+
+// This is as wide as a table's place, so that their entries line up.
+fn directory_place(index: paging.Index) -> Text {
+  claim result == "directory[{hex.index(index)}]    "
+
+  "directory[{hex.index(index)}]".pad_end(table_place(0, 0).size)
 }
 
 fn table_line(frame: paging.Frame, index: paging.Index, reading: Reading) -> Text {

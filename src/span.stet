@@ -163,6 +163,11 @@ pub spec fn read_same_words(one: Span, other: Span) -> Bool {
     }
 }
 
+spec fn walk_alike(part: Dump, whole: Dump, access: Access) -> Bool {
+  (one, other) = (walking.walk(:dump(part), access), walking.walk(:dump(whole), access))
+  one.outcome is :unknown_word(_) or walking.with_zeros(one) == walking.with_zeros(other)
+}
+
 // Nobody is sent to mend the wrong page: a fault's address is one of the access's bytes, and gives
 // that same fault when it's tried alone.
 pub proof fn fault_repeats_at_its_address(contents: Contents, access: Access) {
@@ -186,6 +191,10 @@ pub proof fn ignores_what_was_not_pasted(part: Dump, whole: Dump, access: Access
   claim if is_certain(follow(:dump(part), access).outcome) {
     read_same_words(follow(:dump(whole), access), follow(:dump(part), access))
   }
+
+  // Each page's walk reads the same words.
+  prove walk_alike(part, whole, access)
+  prove walk_alike(part, whole, next_page(access))
 }
 
 // Nobody is sent to dump a word that they've already given, for either page.
