@@ -2,6 +2,7 @@
 import codec
 import file_details
 import io
+import ./messages
 
 pub type Keeper {
   pub readonly first_text: Text,
@@ -30,14 +31,14 @@ pub fn Keeper.keep(edit self, text: Str) {
 
   if text == @first_text {
     @discard() catch e {
-      io.print_error("pagewalk: couldn't remove your earlier table: {e}")
+      messages.print_problem("couldn't remove your earlier table: {e}")
     }
 
     return
   }
 
   @save(text) catch e {
-    io.print_error("pagewalk: couldn't keep your table: {e}")
+    messages.print_problem("couldn't keep your table: {e}")
     return
   }
 
@@ -52,7 +53,7 @@ pub fn Keeper.hand_over(edit self, text: Str) -> Bool {
 
   if not @holds(text) {
     @save(text) catch e {
-      io.print_error("pagewalk: couldn't keep your table: {e}. Here is its text:")
+      messages.print_problem("couldn't keep your table: {e}. Here is its text:")
       print_exactly(text)
       return false
     }

@@ -8,6 +8,7 @@ import user
 import ./commands
 import ./input
 import ./keeping { Keeper }
+import ./messages
 import ./session { Session }
 import ./table_text
 
@@ -67,11 +68,11 @@ fn run_at_terminal(
 }
 
 fn report(problem: Str) -> u8 {
-  io.print_error("pagewalk: {problem}")
+  messages.print_problem(problem)
   2
 }
 
 fn main() -> u8 {
-  options = cli.read<Options>("pagewalk") catch e { return cli.report(e) }
+  options = cli.read<Options>(messages.program_name) catch e { return cli.report(e) }
   run(options) catch e { report("{e}") }
 }

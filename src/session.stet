@@ -5,8 +5,8 @@ import terminal
 import user
 import ./commands
 import ./explain
-import ./hex
 import ./keeping { Keeper }
+import ./messages { unchanged_notice }
 import ./paging { Access }
 import ./table_text { Mistake }
 import ./walking { Contents }
@@ -29,9 +29,6 @@ pub type Session {
   }
 
 pub type Next = go_on | quit
-
-const unchanged_notice =
-  `The table is unchanged. If your editor is still open, make it wait, as in: EDITOR="code --wait"`
 
 pub fn Session.new(text: Str) -> Session {
   claim result.text == text
@@ -205,25 +202,8 @@ fn Session.replace_text(edit self, text: Str) {
   @text = text
   @loaded = load(text)
   match @loaded {
-    :usable(contents) => print_loaded(contents, is_kept: @keeper is not none)
+    :usable(contents) => Console.print(messages.loaded_line(contents, is_kept: @keeper is not none))
     :broken(mistake) => @point_out(mistake)
-  }
-}
-
-fn print_loaded(contents: Contents, is_kept: Bool) {
-  match contents {
-    :tables(tables) => {
-      directory_size = tables.directory.size.with_noun("directory entry", "directory entries")
-      table_count = tables.by_frame.size.with_noun("page table", "page tables")
-      caveat = if is_kept { "" } else { ", for this run only" }
-      Console.print("Loaded {directory_size} and {table_count}{caveat}.")
-    }
-    :dump(memory) => {
-      entry_count = memory.entry_count().with_noun("entry", "entries")
-      frame_count = memory.frame_count().with_noun("frame")
-      directory = hex.address(memory.directory_frame << 12)
-      Console.print("Loaded {entry_count} in {frame_count}, with the directory at {directory}.")
-    }
   }
 }
 
@@ -245,6 +225,6 @@ fn Session.point_out(edit self, mistake: Mistake) {
 }
 
 fn Session.complain(edit self, message: Str) {
-  io.print_error("pagewalk: {message}")
+  messages.print_problem(message)
   @has_complained = true
 }
