@@ -5,6 +5,6 @@ limits src/main.stet
   may read args
   may edit $TMPDIR, /tmp
   may run anything  // The editor is whatever VISUAL or EDITOR names.
-  only src/session, src/input may use programs  // Taking over standard input counts as this.
-  only src/session may use Exec.spawn
+  only src/editor, src/input may use programs  // Taking over standard input counts as this.
+  only src/editor may use Exec.spawn
   only src/input may use sockets.Signals.implement  // It keeps Ctrl-C from the line editor.

@@ -1,9 +1,8 @@
 // Carries out the commands that are typed during one run.
-import exec
 import io
-import terminal
 import user
 import ./commands
+import ./editor
 import ./explain
 import ./keeping { Keeper }
 import ./messages { unchanged_notice }
@@ -169,31 +168,13 @@ pub fn Session.edit_table(edit self) {
     }
   }
 
-  edited = open_editor(@text) catch e {
-    @complain("couldn't edit the table: {e}")
-    return
-  }
-
-  match edited {
+  match editor.open(@text) {
     :saved(text) if text == @text => {
       Console.print(unchanged_notice)
       @point_out_any_mistake()
     }
     :saved(text) => @replace_text(text)
-    :no_editor => @complain("to edit the table, set VISUAL or EDITOR, as in: EDITOR=vi pagewalk")
-    :failed(status) => @complain("the editor {how_it_ended(status)}, so the table is unchanged")
-    :draft_left(draft, status) => @complain(
-      "the editor {how_it_ended(status)}, so the table is unchanged; what you saved is in {draft}"
-    )
-  }
-}
-
-// The editor draws on the terminal, if there is one, even when the answers go to a file or a pipe.
-fn open_editor(text: Str) -> user.EditResult {
-  terminal.take_over_output(
-    () => user.any_editor(text, io.temp_folder(), ".txt")
-  ) catch terminal.NoTerminal(_) {
-    user.any_editor(text, io.temp_folder(), ".txt")
+    :problem(message) => @complain(message)
   }
 }
 
@@ -204,15 +185,6 @@ fn Session.replace_text(edit self, text: Str) {
   match @loaded {
     :usable(contents) => Console.print(messages.loaded_line(contents, is_kept: @keeper is not none))
     :broken(mistake) => @point_out(mistake)
-  }
-}
-
-fn how_it_ended(status: exec.ExitStatus) -> Text {
-  match status {
-    :exited(code) => "exited with code {code}"
-    :killed(signal) => "was killed by signal {signal}"
-    :not_runnable | :failed(_) => "couldn't be started"
-    :timed_out | :needs_terminal | :too_large | :canceled => "was stopped"
   }
 }
 
