@@ -13,7 +13,7 @@ import ./session { Session }
 const prompt_label = "walk> "
 
 pub fn run_prompt(edit session: Session, interrupts: sockets.SignalQueue) {
-  claim session.first_text() == (old session).first_text()
+  claim session.keeping.first_text() == (old session.keeping).first_text()
 
   var line_editor = prompt.Input.new(prompt_label, [])
   loop {

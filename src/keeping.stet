@@ -4,8 +4,32 @@ import file_details
 import io
 import ./messages
 
+// A run at a terminal keeps its table in a file, and a piped run doesn't.
+pub type Keeping = this_run_only | in_file(Keeper)
+
+// Returns the text that the run began with, or none if it keeps nothing.
+pub spec fn Keeping.first_text(self) -> Text? {
+  if self is :in_file(keeper) { keeper.first_text } else { none }
+}
+
+pub fn Keeping.update(edit self, text: Str) {
+  if edit self is :in_file(keeper) { keeper.keep(text) }
+}
+
+// Returns false if the text needs keeping, and couldn't be left in a file.
+pub fn Keeping.finish(edit self, text: Str) -> Bool {
+  claim if (old self).first_text() is some(first) and first != text {
+    Keeper.hand_over(text: text) returned result
+  } else {
+    Keeper.hand_over never called and result
+  }
+
+  if edit self is :in_file(keeper) and keeper.needs_keeping(text) { return keeper.hand_over(text) }
+  true
+}
+
 pub type Keeper {
-  pub readonly first_text: Text,
+  first_text: Text,
   path: Path,
   written: io.Stat? = none,  // the file as this run last saved it
 }
@@ -18,8 +42,11 @@ fn new_path() -> Path {
   "{io.temp_folder()}/pagewalk-{codec.hex(Random.bytes(6))}.txt"
 }
 
-// Brings the file up to date with an edit. The text that the run began with needs none.
-pub fn Keeper.keep(edit self, text: Str) {
+// The user already has the text that the run began with.
+fn Keeper.needs_keeping(self, text: Str) -> Bool { text != @first_text }
+
+// Brings the file up to date with an edit, or removes it if it's no longer needed.
+fn Keeper.keep(edit self, text: Str) {
   // A changed text is in the file that's named, or else the user is told that it isn't.
   claim before announce(path) { was_saved(path, text) }
   claim text == old @first_text or announce called or (Keeper.save failed and io.print_error called)
@@ -29,7 +56,7 @@ pub fn Keeper.keep(edit self, text: Str) {
     Keeper.discard never called
   }
 
-  if text == @first_text {
+  if not @needs_keeping(text) {
     @discard() catch e {
       messages.print_problem("couldn't remove your earlier table: {e}")
     }
@@ -47,7 +74,7 @@ pub fn Keeper.keep(edit self, text: Str) {
 
 // Names the file as the run ends, once it's sure to have the text. Returns false if the text had to
 // be printed, because no file could be written.
-pub fn Keeper.hand_over(edit self, text: Str) -> Bool {
+fn Keeper.hand_over(edit self, text: Str) -> Bool {
   claim result == (was_saved(@path, text) or Keeper.holds(text: text) returned true)
   claim if result { announce(@path) called } else { Stderr.write(text.bytes) called }
 

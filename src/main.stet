@@ -7,7 +7,7 @@ import sockets
 import user
 import ./commands
 import ./input
-import ./keeping { Keeper }
+import ./keeping { Keeper, Keeping }
 import ./messages
 import ./session { Session }
 import ./table_text
@@ -28,12 +28,11 @@ fn starting_text(file: cli.File?) -> Text {
 }
 
 fn run(options: Options) -> u8 {
-  var session = Session(starting_text(options.file))
-  if not Terminal.is_terminal(:input) {
-    if session.mistake() is some(mistake) { fail mistake }
-    input.run_piped_lines(edit session)
-    return if session.has_complained or session.has_undecided_answer { 1 } else { 0 }
-  }
+  text = starting_text(options.file)
+  if not Terminal.is_terminal(:input) { return run_piped(text) }
+
+  keeping = Keeping.in_file(Keeper(text))
+  var session = Session(text, keeping)
 
   // Ctrl-C only drops a line, and mustn't end the run.
   sockets.receive_signals([:int], interrupts => {
@@ -41,11 +40,20 @@ fn run(options: Options) -> u8 {
   })
 }
 
+fn run_piped(take text: Text) -> u8 {
+  var session = Session(text, :this_run_only)
+  if session.mistake() is some(mistake) { fail mistake }
+  input.run_piped_lines(edit session)
+  if session.has_complained or session.has_undecided_answer { 1 } else { 0 }
+}
+
 fn run_at_terminal(
   edit session: Session,
   interrupts: sockets.SignalQueue,
   opens_editor: Bool,
 ) -> u8 {
+  proved require session.keeping.first_text() == session.text
+
   // However the prompt ends, a text that has changed is handed over, and one that hasn't isn't.
   claim if session.text == old session.text {
     Keeper.hand_over never called
@@ -53,7 +61,6 @@ fn run_at_terminal(
     Keeper.hand_over(text: session.text) called
   }
 
-  session.start_keeping()
   session.point_out_any_mistake()
   if opens_editor { session.edit_table() }
   Console.print(commands.help)

@@ -4,7 +4,7 @@ import user
 import ./commands
 import ./editor
 import ./explain
-import ./keeping { Keeper }
+import ./keeping { Keeper, Keeping }
 import ./messages { unchanged_notice }
 import ./paging { Access }
 import ./table_text { Mistake }
@@ -17,7 +17,7 @@ type Loaded = usable(Contents) | broken(Mistake)
 pub type Session {
   pub readonly text: Text,
   loaded: Loaded,
-  keeper: Keeper? = none,  // none if the input is piped
+  pub readonly keeping: Keeping,
   pub readonly has_complained: Bool = false,
   pub readonly has_undecided_answer: Bool = false,
 }
@@ -29,33 +29,18 @@ pub type Session {
 
 pub type Next = go_on | quit
 
-pub fn Session.new(text: Str) -> Session {
-  claim result.text == text
+pub fn Session.new(take text: Text, take keeping: Keeping) -> Session {
+  claim result.text == text and identical(result.keeping, keeping)
 
-  Session { text, loaded: load(text) }
+  loaded = load(text)
+  Session { text, loaded, keeping }
 }
 
-// From now on, any text but the present one is kept in a file.
-pub fn Session.start_keeping(edit self) {
-  claim @first_text() == @text and @text == old @text
-
-  @keeper = Keeper(@text)
-}
-
-// Returns the text that needs no keeping, or none if this session keeps nothing.
-pub spec fn Session.first_text(self) -> Text? { @keeper?.first_text }
-
-// Returns false if the text has changed, and couldn't be left in a file.
+// Returns false if the text needs keeping, and couldn't be left in a file.
 pub fn Session.finish(edit self) -> Bool {
   claim @text == old @text
-  claim if (old self).first_text() is some(first) and first != @text {
-    Keeper.hand_over(text: @text) returned result
-  } else {
-    Keeper.hand_over never called and result
-  }
 
-  edit keeper = @keeper else return true
-  @text == keeper.first_text or keeper.hand_over(@text)
+  @keeping.finish(@text)
 }
 
 fn load(text: Str) -> Loaded {
@@ -80,8 +65,8 @@ pub fn Session.run_line(edit self, line: Str) -> Next {
   claim if not user.any_editor returned _ { @text == old @text }
 
   // The keeper stays for the whole run, and gets each new text before the next line is read.
-  claim @first_text() == (old self).first_text()
-  claim if old @keeper is not none and @text != old @text { Keeper.keep(text: @text) called }
+  claim @keeping.first_text() == (old @keeping).first_text()
+  claim if old @keeping is :in_file(_) and @text != old @text { Keeper.keep(text: @text) called }
 
   // "edit" opens the editor on that text, and nothing else opens it.
   claim user.any_editor.calls.size == if commands.parse(line) returns :edit_table { 1 } else { 0 }
@@ -151,12 +136,12 @@ pub fn Session.edit_table(edit self) {
 
   claim if not user.any_editor returned _ { @text == old @text }
 
-  claim @first_text() == (old self).first_text()
+  claim @keeping.first_text() == (old @keeping).first_text()
 
   // A new text is kept before anything is printed, since a closed pipe would end the run.
-  claim if old @keeper is not none and @text != old @text { Keeper.keep(text: @text) called }
+  claim if old @keeping is :in_file(_) and @text != old @text { Keeper.keep(text: @text) called }
   claim before Console.print(line) {
-    old @keeper is none or line == unchanged_notice or Keeper.keep returned _
+    old @keeping is :this_run_only or line == unchanged_notice or Keeper.keep returned _
   }
 
   // The notice is all that's printed for an edit that changed nothing, and no other edit gets it.
@@ -179,11 +164,12 @@ pub fn Session.edit_table(edit self) {
 }
 
 fn Session.replace_text(edit self, text: Str) {
-  if edit @keeper is some(keeper) { keeper.keep(text) }
+  @keeping.update(text)
   @text = text
   @loaded = load(text)
   match @loaded {
-    :usable(contents) => Console.print(messages.loaded_line(contents, is_kept: @keeper is not none))
+    :usable(contents) =>
+      Console.print(messages.loaded_line(contents, is_kept: @keeping is :in_file(_)))
     :broken(mistake) => @point_out(mistake)
   }
 }
