@@ -57,22 +57,19 @@ pub fn Session.run_line(edit self, line: Str) -> Next {
   // No other line may end the run.
   claim (result == :quit) == (commands.parse(line) returns :quit)
 
-  // Only a save changes the text, so no mistake or failure can lose it.
-  claim every user.any_editor returned edited {
-    @text == if edited is :saved(text) { text } else { old @text }
+  // "edit" does just what edit_table does. No other line opens the editor, or touches the text or
+  // its keeping.
+  claim never uses user.any_editor except [Session.edit_table]
+  claim before Session.edit_table(given) { identical(given, old self) }
+  claim if commands.parse(line) returns :edit_table {
+    Session.edit_table.calls.size == 1
+      and every Session.edit_table(edited) returned _ { identical(self, edited) }
+  } else {
+    Session.edit_table never called and @text == old @text and identical(@keeping, old @keeping)
   }
 
-  claim if not user.any_editor returned _ { @text == old @text }
-
-  // The keeper stays for the whole run, and gets each new text before the next line is read.
-  claim @keeping.first_text() == (old @keeping).first_text()
-  claim if old @keeping is :in_file(_) and @text != old @text { Keeper.keep(text: @text) called }
-
-  // "edit" opens the editor on that text, and nothing else opens it.
-  claim user.any_editor.calls.size == if commands.parse(line) returns :edit_table { 1 } else { 0 }
-  claim before user.any_editor(opened, _, _) { opened == old @text }
-
-  // An access is answered from that text, and isn't answered at all while the text has a mistake.
+  // An access is answered from the current text, and isn't answered at all while the text has a
+  // mistake.
   claim if commands.parse(line) returns :walk(access) {
     if table_text.parse(old @text) returns contents {
       not io.print_error called and io.printed() == as_lines(explain.answer(contents, access).lines)
@@ -128,14 +125,18 @@ fn print_lines(lines: [Text]) {
 }
 
 pub fn Session.edit_table(edit self) {
+  // The editor is opened once, on the current text.
   claim user.any_editor.calls.size == 1
   claim before user.any_editor(opened, _, _) { opened == old @text }
+
+  // Only a save changes the text, so no mistake or failure can lose it.
   claim every user.any_editor returned edited {
     @text == if edited is :saved(text) { text } else { old @text }
   }
 
   claim if not user.any_editor returned _ { @text == old @text }
 
+  // The text that the run began with is never forgotten.
   claim @keeping.first_text() == (old @keeping).first_text()
 
   // A new text is kept before anything is printed, since a closed pipe would end the run.
