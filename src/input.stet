@@ -1,4 +1,12 @@
 // Feeds a session its lines, from a prompt with history or from plain standard input.
+//
+// Ctrl-C mustn't end a run at a terminal. So main catches its signal for all of such a run, which
+// then only waits in the queue `interrupts`.
+// - The plain prompt reads that queue, since the signal is how it learns that a line was dropped.
+// - The full prompt never reads it. While a line is being edited Ctrl-C is just a key, and at any
+//   other time there's no line to drop.
+// - terminal.prompt would take the signal away from the queue, and end the program for one that
+//   came just before or after the editing. SignalsButCtrlC keeps it from doing so.
 import io
 import screen_io
 import sockets
@@ -12,41 +20,63 @@ import ./session { Session }
 
 const prompt_label = "walk> "
 
+// Runs each line that `next_line` gives, until it gives none or the line is quit.
+fn run_lines<E>(edit session: Session, next_line: fn() -> Text? fails E) fails E {
+  claim session.keeping.first_text() == (old session.keeping).first_text()
+
+  while next_line() is some(line) {
+    if session.run_line(line) is :quit { return }
+  }
+}
+
+fn read_line(edit reader: io.Reader) -> Text? { (try reader.read_line()).utf8_lossy() }
+
+// Returns none for a line that will be refused.
+fn command_in(line: Str) -> commands.Command? {
+  some(commands.parse(line)) catch _ { none }
+}
+
 pub fn run_prompt(edit session: Session, interrupts: sockets.SignalQueue) {
   claim session.keeping.first_text() == (old session.keeping).first_text()
 
-  var line_editor = prompt.Input.new(prompt_label, [])
+  run_full_prompt(edit session) catch terminal.NoTerminal(_) {
+    var reader = io.stdin()
+    run_lines(edit session, () => ask_plainly(edit reader, interrupts))
+  }
+}
+
+fn run_full_prompt(edit session: Session) {
+  var line_editor = prompt.Input.new(prompt_label, []), waiting = Deque<Text>()
+  run_lines(edit session, () => {
+    while waiting.is_empty() {
+      // A paste may have several lines.
+      typed = try ask_with_history(edit line_editor)
+      for line in typed.lines() { waiting.push_back(line) }
+    }
+
+    waiting.pop_front()
+  })
+}
+
+// Returns none at the end of the input.
+fn ask_with_history(edit line_editor: prompt.Input) -> Text? {
   loop {
-    answer = ask(edit line_editor) catch terminal.NoTerminal(_) {
-      run_plain_prompt(edit session, interrupts)
-      return
+    answer = with Signals = SignalsButCtrlC {} {
+      terminal.prompt(screen => with screen_io.ScreenIo = screen { line_editor.read() })
     }
 
     match answer {
       :text(typed) => {
         // Leaving these out of the history lets Up recall the last address after an edit.
-        if is_edit_or_help(typed) { line_editor.pop_history() }
-
-        // A paste may have several lines.
-        for line in typed.lines() {
-          if session.run_line(line) is :quit { return }
-        }
+        if command_in(typed) is some(:edit_table | :help) { line_editor.pop_history() }
+        return typed
       }
       :interrupted => {}
-      :eof => return
+      :eof => return none
     }
   }
 }
 
-// Ctrl-C is a key while the line is being edited, but a signal just before and after, and
-// terminal.prompt would end the program for that.
-fn ask(edit line_editor: prompt.Input) -> prompt.LineResult {
-  with Signals = SignalsButCtrlC {} {
-    terminal.prompt(screen => with screen_io.ScreenIo = screen { line_editor.read() })
-  }
-}
-
-// Code that asks to catch Ctrl-C gets only its other signals, so that one stays with main's queue.
 type SignalsButCtrlC {}
 
 SignalsButCtrlC is Signals {
@@ -57,27 +87,18 @@ SignalsButCtrlC is Signals {
   }
 }
 
-fn is_edit_or_help(typed: Str) -> Bool {
-  command = commands.parse(typed) catch _ { return false }
-  command is :edit_table | :help
-}
-
-// Reads lines as the terminal itself edits them. At Ctrl-C it drops the line, and sends a signal.
-fn run_plain_prompt(edit session: Session, interrupts: sockets.SignalQueue) {
-  var reader = io.stdin()
+// Reads a line as the terminal itself edits it. Returns none at the end of the input.
+fn ask_plainly(edit reader: io.Reader, interrupts: sockets.SignalQueue) -> Text? {
   loop {
     io.write_stdout(prompt_label)
-    typed = tasks.cancel_when(
-      () => reader.read_line(),
+    return tasks.cancel_when(
+      () => read_line(edit reader),
       () => { _ = interrupts.next() },
     ) catch io.Error { reason: :canceled, .. } {
       reader.skip(reader.buffered().size)  // Ctrl-D may have passed on the start of the line.
       io.write_stdout("\n")
       continue
     }
-
-    line = typed else return
-    if session.run_line(line.utf8_lossy()) is :quit { return }
   }
 }
 
@@ -95,33 +116,24 @@ pub fn run_piped_lines(edit session: Session) {
     return
   }
 
-  with Stdin = piped { run_stdin_lines(edit session) }
-}
-
-fn run_stdin_lines(edit session: Session) {
-  var reader = io.stdin()
-  while reader.read_line() is some(line) {
-    if session.run_line(line.utf8_lossy()) is :quit { return }
+  with Stdin = piped {
+    var reader = io.stdin()
+    run_lines(edit session, () => read_line(edit reader))
   }
 }
 
 // Here the editor has to share standard input, so it only starts once all of that has been read.
 fn run_lines_without_terminal(edit session: Session) {
-  var reader = io.stdin(), waiting = List<Text>()
-  while reader.read_line() is some(bytes) {
-    line = bytes.utf8_lossy()
-    if not waiting.is_empty() or is_edit(line) {
-      waiting.push(line)
-    } else if session.run_line(line) is :quit {
-      return
+  var reader = io.stdin(), waiting = Deque<Text>(), is_all_read = false
+  run_lines(edit session, () => {
+    if is_all_read { return waiting.pop_front() }
+
+    line = try read_line(edit reader)
+    if command_in(line) is some(:edit_table) {
+      while read_line(edit reader) is some(later) { waiting.push_back(later) }
+      is_all_read = true
     }
-  }
 
-  for line in waiting {
-    if session.run_line(line) is :quit { return }
-  }
-}
-
-fn is_edit(line: Str) -> Bool {
-  (commands.parse(line) is :edit_table) catch _ { false }
+    line
+  })
 }

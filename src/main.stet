@@ -34,7 +34,7 @@ fn run(options: Options) -> u8 {
   keeping = Keeping.in_file(Keeper(text))
   var session = Session(text, keeping)
 
-  // Ctrl-C only drops a line, and mustn't end the run.
+  // The top of input.stet says how this keeps Ctrl-C from ending the run.
   sockets.receive_signals([:int], interrupts => {
     run_at_terminal(edit session, interrupts, opens_editor: options.file is none)
   })
