@@ -78,27 +78,17 @@ fn address_line(lead: Str, address: Address, is_large: Bool) -> Text {
   "{start}, table index {table_index}, offset {hex.offset(paging.offset(address))}"
 }
 
+// The spaces line the entry up with a table's.
 fn directory_line(index: paging.Index, reading: Reading) -> Text {
   claim result == directory_words(index, reading)
 
-  "  {directory_place(index)}  {describe(reading, "table frame")}"
-}
-
-// This is as wide as a table's place, so that their entries line up.
-fn directory_place(index: paging.Index) -> Text {
-  claim result == "directory[{hex.index(index)}]    "
-
-  "directory[{hex.index(index)}]".pad_end(table_place(0, 0).size)
+  "  directory[{hex.index(index)}]      {describe(reading, "table frame")}"
 }
 
 fn table_line(frame: paging.Frame, index: paging.Index, reading: Reading) -> Text {
   claim result == table_words(frame, index, reading)
 
-  "  {table_place(frame, index)}  {describe(reading, "page frame")}"
-}
-
-fn table_place(frame: paging.Frame, index: paging.Index) -> Text {
-  "table {hex.frame(frame)}[{hex.index(index)}]"
+  "  table {hex.frame(frame)}[{hex.index(index)}]  {describe(reading, "page frame")}"
 }
 
 fn describe(reading: Reading, frame_label: Str) -> Text {
