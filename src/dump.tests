@@ -1,3 +1,4 @@
+// Walks through dumps.
 import ./fixtures { user_write }
 import ./walking { Outcome, Walk }
 

@@ -1,3 +1,4 @@
+// Walks through tables that have no cr3.
 import ./fixtures { user_write }
 import ./walking { Outcome, Walk, walk }
 
